@@ -1,0 +1,16 @@
+# Notes
+
+## Open questions about the spec
+- The spec's comma has to come from somewhere, and most names have none. So every sign gets a short
+  motto under the name, such as "OPEN, MOSTLY", and the duck teeters on the motto's comma.
+- The spec doesn't say which alphabets a name may use. The letters are the program's own, so it
+  refuses a name that it can't carve, and doesn't print one with gaps in it.
+
+## Rules that must always hold
+1. Lino that's been carved away never comes back during a printing.
+2. The sign is exactly the block's impressions, mirrored and stacked from light to dark. Nothing is
+   on it that we didn't see cut.
+3. I can read my shop's name on the finished sign, whatever the duck got up to.
+4. I can't see where the loop joins.
+5. The duck never stands on lino that isn't there, and it ends up on the comma.
+6. The same name and seed give the same cartoon, and another seed gives another chase.
