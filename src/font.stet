@@ -1,0 +1,142 @@
+// A fat alphabet, drawn with an oval pen so that it needs no font on the viewer's machine.
+//
+// Each line of alphabet.txt has a character, and then the strokes that its pen follows, split by
+// "|". A capital runs from y = 0 to y = 10. A point marked "~" bends the stroke without being on
+// it, one marked "_" can take a serif, and at one marked "*" the pen is thin. An accent is named by
+// its code, and is drawn about x = 0.
+import unicode
+import ./geometry { Point, Rect, bezier, nowhere, point }
+import ./shape { Nib, Placement, Shape, pen_stroke, union }
+
+const alphabet: [u8] = embed "alphabet.txt"
+
+const pen = point(1.55, 1.12)
+const thin_pen = point(0.95, 0.8)
+const serif_pen = point(0.9, 0.85)
+
+// From the top of a capital's ink to the bottom.
+pub const capital_height = 10 + 2 * pen.y
+
+pub data Style { has_serifs: Bool = false, slant: F64 = 0 }
+
+pub data Glyph { text: Text, strokes: List<List<Nib>> }
+
+pub data NoGlyph { text: Text }
+
+fn parse_point(word: Str) -> Point? {
+  (x, y) = word.trim_chars(ascii_set("~_*")).cut(',')
+  point(try x.to_float(), try (try y).to_float())
+}
+
+fn add_stroke(edit strokes: List<List<Nib>>, source: Str, style: Style) {
+  var nibs = List<Nib>(), control: Point? = none
+  for word in source.words() {
+    at = parse_point(word) else panic("alphabet.txt has a bad point")
+    if word.starts_with("~") {
+      control = at
+      continue
+    }
+
+    radius = if word.starts_with("*") { thin_pen } else { pen }
+    if nibs.last() is some(from) {
+      // Even a straight line gets several nibs, since the spacing of letters is measured on them.
+      bend = control.take() else from.at.mix(at, 0.5)
+      for step in 1..5 {
+        part = F64(step) / 5
+        nibs.push(Nib {
+          at: bezier(from.at, bend, at, part),
+          radius: from.radius.mix(radius, part),
+        })
+      }
+    }
+
+    nibs.push(Nib { at, radius })
+    if style.has_serifs and word.starts_with("_") {
+      edge = point(at.x, at.y + (at.y - 5).sign() * (pen.y - serif_pen.y))
+      strokes.push([-1.5, 1.5].map(x => Nib { at: edge + point(x, 0), radius: serif_pen }))
+    }
+  }
+
+  strokes.push(nibs)
+}
+
+fn drawn(key: Str, style: Style) -> Glyph? {
+  source = alphabet.utf8() else panic("alphabet.txt is UTF-8")
+  prefix = "{key} "
+  line = try source.lines().first_where(each_line => each_line.starts_with(prefix))
+  var strokes = List<List<Nib>>()
+  for stroke in line.trim_prefix(prefix).split('|') { add_stroke(edit strokes, stroke, style) }
+  Glyph { text: key, strokes }
+}
+
+// Typographers' marks that are carved like their plain versions.
+table plain(character: Char) -> Char {
+  '‘' or '’' or 'ʻ' or 'ʼ' or '`' => '\''
+  '“' or '”' or '„'               => '"'
+  '‐' or '–' or '—'               => '-'
+  '•'                             => '·'
+  else                            => character
+}
+
+// The glyph for one capital, digit or mark, with its accents.
+fn glyph(grapheme: Str, style: Style) -> Glyph {
+  characters = unicode.nfd(grapheme).char_list()
+  body = drawn("{plain(characters[0])}", style) else fail NoGlyph { text: grapheme }
+
+  var strokes = body.strokes
+  for accent in characters[1..] {
+    mark = drawn("U+{Int(accent).hex(4).upper_ascii()}", style) else fail NoGlyph { text: grapheme }
+
+    // A second accent goes on top of the first.
+    stacked = Glyph { text: "", strokes }.bounds().top
+    lift = if mark.bounds().top < 0 and stacked < -3 { stacked + pen.y } else { 0 }
+    strokes.append(mark.placed(Placement { at: point(body.bounds().center().x, lift) }).strokes)
+  }
+
+  for edit stroke in strokes {
+    for edit nib in stroke { nib.at.x += (5 - nib.at.y) * style.slant }
+  }
+
+  Glyph { text: unicode.nfc(grapheme), strokes }
+}
+
+// The glyphs for a word, in capitals.
+pub fn glyphs(word: Str, style: Style) -> List<Glyph> {
+  capitals = unicode.upper(unicode.nfkc(word))
+  var found = List<Glyph>()
+  for grapheme in unicode.graphemes(capitals) { found.push(glyph(grapheme, style)) }
+  found
+}
+
+pub fn Glyph.nibs(self) -> List<Nib> { @strokes.flat_map(stroke => stroke) }
+pub fn Glyph.shape(self) -> Shape { union(@strokes.map(stroke => pen_stroke(stroke))) }
+
+pub fn Glyph.is_letter_or_digit(self) -> Bool {
+  @text.char_list().any(character => unicode.is_letter(character) or character.is_digit())
+}
+
+pub fn Glyph.bounds(self) -> Rect {
+  var bounds = nowhere
+  for nib in @nibs() { bounds = bounds.joined(nib.bounds()) }
+  bounds
+}
+
+pub fn Glyph.placed(self, placement: Placement) -> Glyph {
+  Glyph { text: @text, strokes: @strokes.map(stroke => stroke.map(nib => nib.placed(placement))) }
+}
+
+// How far right of this glyph's origin the next one's goes, if they're to just touch.
+pub fn Glyph.advance_to(self, next: Glyph) -> F64 {
+  // A letter may tuck under its neighbor, as in "AV", but only so far.
+  var advance = @bounds().right - next.bounds().left - 2
+  theirs = next.nibs()
+  for one in @nibs() {
+    for other in theirs {
+      if (one.at.y - other.at.y).abs() < 3.2 {
+        advance = max(advance, one.at.x + one.radius.x - other.at.x + other.radius.x)
+      }
+    }
+  }
+
+  advance
+}

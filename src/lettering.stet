@@ -1,0 +1,156 @@
+// Sets a name in lines, as large as will fit.
+import unicode
+import ./font { Glyph, Style, capital_height }
+import ./geometry { Rect, nowhere, point }
+import ./shape { Placement, Shape, union }
+
+// Any smaller than this, and the carving closes up the letters.
+pub const smallest_capital = 28.0
+const largest_capital = 165.0
+
+// Letters can be squeezed or stretched sideways to fill a line.
+const narrowest = 0.72
+const widest = 1.12
+
+// These are in the font's units.
+const letter_gap = 1.15
+const word_gap = 4.6
+const line_gap = 2.3
+
+pub type Unreadable = no_letters | too_long
+
+// `size` is the height of a capital.
+pub data Lettering { lines: List<List<Glyph>>, size: F64 }
+
+pub fn Lettering.glyphs(self) -> List<Glyph> { @lines.flat_map(line => line) }
+pub fn Lettering.shape(self) -> Shape { union(@glyphs().map(glyph => glyph.shape())) }
+
+pub fn Lettering.placed(self, placement: Placement) -> Lettering {
+  Lettering {
+    lines: @lines.map(line => line.map(glyph => glyph.placed(placement))),
+    size: @size * placement.scale.y,
+  }
+}
+
+pub fn Lettering.bounds(self) -> Rect {
+  var bounds = nowhere
+  for glyph in @glyphs() { bounds = bounds.joined(glyph.bounds()) }
+  bounds
+}
+
+// A glyph in its place on one endless line.
+data Sort { glyph: Glyph, bounds: Rect, starts_word: Bool }
+
+fn set_on_one_line(text: Str, style: Style) -> List<Sort> {
+  var sorts = List<Sort>()
+  for word in unicode.words(text) {
+    for at, glyph in font.glyphs(word, style) {
+      gap = if at == 0 { word_gap } else { letter_gap }
+      x = if sorts.last() is some(before) { before.glyph.advance_to(glyph) + gap } else { 0.0 }
+      placed = glyph.placed(Placement { at: point(x, 0) })
+      sorts.push(Sort { bounds: placed.bounds(), glyph: placed, starts_word: at == 0 })
+    }
+  }
+
+  sorts
+}
+
+fn extent(sorts: [Sort]) -> Rect {
+  var bounds = nowhere
+  for sort in sorts { bounds = bounds.joined(sort.bounds) }
+  bounds
+}
+
+// The sorts from `start` up to `end`.
+data Line { start: Size, end: Size }
+
+// Fills each line in turn. Returns none if something that can't be split is wider than a line.
+fn wrap(sorts: [Sort], width: F64, splits_words: Bool) -> List<Line>? {
+  var lines = List<Line>(), start: Size = 0
+  while start < sorts.size {
+    var end = start, fitting = start
+    while fitting < sorts.size and sorts[fitting].bounds.right - sorts[start].bounds.left <= width {
+      fitting += 1
+      if fitting == sorts.size
+          or sorts[fitting].starts_word
+          or sorts[fitting - 1].glyph.text == "-" {
+        end = fitting
+      }
+    }
+
+    if end == start and splits_words { end = fitting }
+    if end == start { return none }
+    lines.push(Line { start, end })
+    start = end
+  }
+
+  lines
+}
+
+fn height(sorts: [Sort], lines: [Line]) -> F64 {
+  var total = -line_gap
+  for line in lines {
+    total += extent(sorts[line.start..line.end]).height() + line_gap
+  }
+
+  total
+}
+
+// The lines at this scale, made as even as they can be, or none if they don't fit.
+fn lines_that_fit(sorts: [Sort], area: Rect, scale: F64, splits_words: Bool) -> List<Line>? {
+  var width = area.width() / (scale * narrowest)
+  var lines = try wrap(sorts, width, splits_words)
+  if height(sorts, lines) * scale > area.height() { return none }
+
+  while wrap(sorts, width - 4, splits_words) is some(evener) and evener.size == lines.size {
+    if height(sorts, evener) * scale <= area.height() { lines = evener }
+    width -= 4
+  }
+
+  lines
+}
+
+fn centered(sorts: [Sort], lines: [Line], area: Rect, scale: F64) -> Lettering {
+  var top = area.center().y - height(sorts, lines) * scale / 2, placed = List<List<Glyph>>()
+  for line in lines {
+    bounds = extent(sorts[line.start..line.end])
+    scale_x = min(scale * widest, area.width() / bounds.width())
+    placement = Placement {
+      at: point(area.center().x - bounds.center().x * scale_x, top - bounds.top * scale),
+      scale: point(scale_x, scale),
+    }
+
+    placed.push(sorts[line.start..line.end].map(sort => sort.glyph.placed(placement)))
+    top += (bounds.height() + line_gap) * scale
+  }
+
+  Lettering { lines: placed, size: scale * capital_height }
+}
+
+pub fn fit(name: Str, style: Style, area: Rect) -> Lettering {
+  sorts = set_on_one_line(name, style)
+  if not sorts.any(sort => sort.glyph.is_letter_or_digit()) { fail Unreadable.no_letters }
+
+  for splits_words in [false, true] {
+    var size = largest_capital
+    while size >= smallest_capital {
+      scale = size / capital_height
+      if lines_that_fit(sorts, area, scale, splits_words) is some(lines) {
+        return centered(sorts, lines, area, scale)
+      }
+
+      size -= 1
+    }
+  }
+
+  fail Unreadable.too_long
+}
+
+// One line of the program's own words, centered on the origin.
+pub fn caption(text: Str, size: F64) -> Lettering {
+  sorts = set_on_one_line(text, Style {}) catch _ { panic("the font has the program's own words") }
+  line = Line { start: 0, end: sorts.size }
+  scale = size / capital_height
+  half = point(extent(sorts).width() * scale * 0.9, size) / 2
+  centered(sorts, [line], Rect.around([-half, half]), scale)
+}

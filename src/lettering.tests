@@ -1,0 +1,66 @@
+import ./font { NoGlyph }
+
+const area = Rect { left: -300, top: 0, right: 300, bottom: 200 }
+
+fn read_back(name: Str) -> Text {
+  lines = fit(name, Style {}, area).lines
+  lines.map(line => line.map(glyph => glyph.text).join("")).join("/")
+}
+
+test read_back {
+  "Bo"                        => "BO"
+  "  Rosa’s \t Bakery "       => "ROSA’S/BAKERY"
+  "Cafe\u{301} Straße"        => "CAFÉSTRASSE"
+  "Stratford-upon-Avon Boats" => "STRATFORD-/UPON-AVONBOATS"
+}
+
+expect read_back("") fails Unreadable.no_letters
+expect read_back(" ?! ") fails Unreadable.no_letters
+expect read_back("Duck 鴨") fails NoGlyph { text: "鴨" }
+expect read_back("quack ".repeat(60)) fails Unreadable.too_long
+
+test "a word is split only if nothing else fits" {
+  expect not read_back("Supercalifragilistic").contains("/")
+  expect read_back("Llanfairpwllgwyngyllgogerychwyrndrobwllllantysiliogogogoch").contains("/")
+}
+
+table Word | text: Str {
+  short    | "I"
+  wide     | "WWW"
+  tucked   | "AVATAR'S"
+  accented | "ỆÅÇ"
+  digits   | "0123456789"
+  first    | "ABCDEFGHIJKLM"
+  second   | "NOPQRSTUVWXYZ"
+  marks    | "(A&B,.!?)"
+}
+
+type Words = List<Word> where 1 <= it.size <= 5
+
+test "every letter is set in order, inside the area and clear of the others" (
+  words: Words,
+  has_serifs: Bool,
+  is_slanted: Bool,
+) {
+  texts = words.map(word => word.text)
+  style = Style { has_serifs, slant: if is_slanted { 0.14 } else { 0.0 } }
+  lettering = fit(texts.join(" "), style, area)
+  expect lettering.glyphs().map(glyph => glyph.text).join("") == texts.join("")
+  expect lettering.size >= smallest_capital
+  expect area.grown(0.01).joined(lettering.bounds()) == area.grown(0.01)
+
+  var floor = area.top - 1
+  for line in lettering.lines {
+    bounds = Lettering { lines: [line], size: lettering.size }.bounds()
+    expect bounds.top > floor
+    floor = bounds.bottom
+
+    for at in 1..line.size {
+      expect line[at - 1].bounds().center().x < line[at].bounds().center().x
+      theirs = line[at].nibs()
+      expect line[at - 1].nibs().all(one => theirs.all(other => {
+        (one.at - other.at).over(one.radius + other.radius).length() > 1
+      }))
+    }
+  }
+}
