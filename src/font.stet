@@ -83,14 +83,15 @@ fn glyph(grapheme: Str, style: Style) -> Glyph {
   characters = unicode.nfd(grapheme).char_list()
   body = drawn("{plain(characters[0])}", style) else fail NoGlyph { text: grapheme }
 
-  var strokes = body.strokes
+  var strokes = body.strokes, stacked = 0.0
   for accent in characters[1..] {
     mark = drawn("U+{Int(accent).hex(4).upper_ascii()}", style) else fail NoGlyph { text: grapheme }
 
-    // A second accent goes on top of the first.
-    stacked = Glyph { text: "", strokes }.bounds().top
-    lift = if mark.bounds().top < 0 and stacked < -3 { stacked + pen.y } else { 0 }
-    strokes.append(mark.placed(Placement { at: point(body.bounds().center().x, lift) }).strokes)
+    // A second accent above the letter goes on top of the first.
+    is_above = mark.bounds().top < 0
+    at = point(body.bounds().center().x, if is_above { -stacked } else { 0.0 })
+    strokes.append(mark.placed(Placement { at }).strokes)
+    if is_above { stacked += mark.bounds().height() }
   }
 
   for edit stroke in strokes {
