@@ -14,7 +14,7 @@ const widest = 1.12
 
 // These are in the font's units.
 const letter_gap = 1.15
-const word_gap = 4.6
+const word_gap = 5.4
 const line_gap = 2.3
 
 pub type Unreadable = no_letters | too_long

@@ -1,0 +1,195 @@
+// The sign that the printmaker means to make, as shapes on the block, and so backward.
+//
+// In a reduction print, a shape comes out in the last ink that it took before it was cut away. So
+// what's cut in round 0 is bare paper, in round 1 yellow, in round 2 orange and in round 3 the
+// deep ink. What's never cut is dark.
+import math { tau }
+import random { Rng }
+import ./block { face }
+import ./font { Style }
+import ./geometry { Point, Rect, bezier, curve, mix, point, polar }
+import ./lettering { Lettering, caption }
+import ./shape { Placement, Shape, disc, polygon, rectangle, sliver, stroke, union }
+
+pub const rounds = 4
+
+pub table Palette | yellow: Str | orange: Str | deep: Str | dark: Str | wall: Str {
+  millpond        | "#fbd85a"   | "#f28a30"   | "#1f8a8a" | "#1b2a41" | "#c9d8cb"
+  fireside        | "#fcdc6b"   | "#f6953a"   | "#cf3a2c" | "#35192b" | "#b9cdd0"
+  riverbank       | "#f7dc6a"   | "#ee8f38"   | "#3f8347" | "#1c2e27" | "#e3c9bb"
+  harbor          | "#ffdb66"   | "#f5853f"   | "#2f6db5" | "#171f3d" | "#dfd3b4"
+  damson          | "#fbdf74"   | "#f7913f"   | "#a8326b" | "#2a1838" | "#c3d3c0"
+}
+
+pub fn Palette.ink(self, round: Int) -> Str { [@yellow, @orange, @deep, @dark][round] }
+
+table Motto | before: Str | after: Str {
+  mostly    | "open"      | "mostly"
+  somehow   | "open"      | "somehow"
+  come_in   | "come in"   | "duck"
+  really    | "fine"      | "really"
+  welcome   | "oops"      | "welcome"
+  open      | "yes"       | "we're open"
+}
+
+// The edge between the orange sky and the yellow field that the name is on.
+type Skyline = awning | sunburst | clouds
+
+// What's inside the dark frame.
+pub const picture = face.grown(-17)
+
+const skyline_y = 176.0
+const waterline_y = 424.0
+const name_area = Rect { left: -312, top: 200, right: 304, bottom: 398 }
+
+// The sky and the pond have spots that are kept plain, so that an accident there will show. Each is
+// the point that the duck stands on.
+pub const sky_spots = [point(-254, 156), point(-85, 156), point(85, 156), point(254, 156)]
+pub const pond_spots = [point(-262, 545), point(262, 545)]
+
+pub data Design {
+  palette: Palette,
+  name: Lettering,
+  perch: Point,         // the top of the comma
+  keyline: Shape,       // round 0
+  name_outline: Shape,  // round 0
+  motto: Shape,         // round 0
+  field: Shape,         // round 1
+  sky: Shape,           // round 2
+  shade: Shape,         // round 3
+  pond: Shape,          // round 3
+}
+
+pub fn between(edit rng: Rng, low: F64, high: F64) -> F64 { mix(low, high, rng.float()) }
+
+pub fn pick<T: Copy>(edit rng: Rng, choices: [T]) -> T { choices[rng.below(choices.size)] }
+
+// The part of the block that's below a line from its left edge to its right.
+fn below(line: [Point]) -> Shape {
+  polygon(line + [point(face.right, face.bottom), point(face.left, face.bottom)])
+}
+
+fn across(steps: Size, y: fn(F64) -> F64) -> List<Point> {
+  curve(steps, part => point(mix(face.left, face.right, part), y(part)))
+}
+
+fn skyline_points(skyline: Skyline) -> List<Point> {
+  match skyline {
+    :awning => across(96, part => skyline_y - 8 + 20 * (part * 6 * tau).sin().abs())
+    :clouds => across(96, part => skyline_y + 14 - 26 * (part * 4 * tau).cos().abs())
+    :sunburst => across(40, part => skyline_y + 10 * (part * 20 * tau).cos())
+  }
+}
+
+// Ridges left standing in the field, which print as rays around the name.
+fn rays(edit rng: Rng) -> Shape {
+  center = point(0, 330)
+  union(List.filled_by(64, number => {
+    direction =
+      polar(1, (F64(number) + between(edit rng, -0.3, 0.3)) * 360 / 64).times(point(1, 0.5))
+    start = between(edit rng, 215, 310)
+    sliver(center + direction * start, center + direction * 470, between(edit rng, 1.2, 3.2))
+  }))
+}
+
+// Flicks of the gouge between the sky's spots.
+fn breezes(edit rng: Rng) -> Shape {
+  var flicks = List<Shape>()
+  for x in [-338.0, -170.0, 0.0, 170.0, 338.0] {
+    for y in [30.0, 40.0, 50.0] {
+      middle = point(x + between(edit rng, -12, 12), y)
+      half = point(between(edit rng, 14, 44 - y / 3), 0)
+      flicks.push(sliver(middle - half, middle + half, 1.5, between(edit rng, -4, 4)))
+    }
+  }
+
+  union(flicks)
+}
+
+// Ridges left standing in the pond, above and below the motto.
+fn ripples(edit rng: Rng) -> Shape {
+  var ridges = List<Shape>()
+  for y in [444.0, 453.0, 515.0, 526.0, 537.0, 546.0] {
+    var x = between(edit rng, -190, -150)
+    while x < 140 {
+      length = between(edit rng, 30, 64)
+      ridges.push(sliver(point(x, y), point(x + length, y), 1.2, between(edit rng, 1, 6)))
+      x += length + between(edit rng, 12, 46)
+    }
+  }
+
+  union(ridges)
+}
+
+// A comma that's big enough to stand on, with its head at the origin.
+fn comma() -> Shape {
+  tail = curve(10, part => bezier(point(6, 2), point(12, 28), point(-12, 40), part))
+  disc(point(0, 0), 16).plus(stroke(tail, part => mix(10, 2, part)))
+}
+
+// Returns the motto's words, and the place between them for the comma's head.
+fn set_motto(motto: Motto) -> (Shape, Point) {
+  (first, second) = (caption(motto.before, 33), caption(motto.after, 33))
+  (first_width, second_width) = (first.bounds().width(), second.bounds().width())
+  squeeze = min(1, 284 / (first_width + second_width))
+  comma_x = (first_width - second_width) * squeeze / 2 - 4
+  scale = point(squeeze, 1)
+  words = union([
+    first.shape()
+      .placed(Placement { at: point(comma_x - 25 - first_width * squeeze / 2, 483), scale }),
+    second.shape()
+      .placed(Placement { at: point(comma_x + 33 + second_width * squeeze / 2, 483), scale }),
+  ])
+
+  (words.mirrored(), point(-comma_x, 494))
+}
+
+// The letters dragged down and sideways, as a signwriter shades them.
+fn extruded(letters: Shape, depth: F64) -> Shape {
+  union(List.filled_by(5, step => letters.moved(point(-0.8, 1) * (depth * F64(step) / 4))))
+}
+
+// A thin gleam just inside each letter's upper edge. Small letters have no room for one.
+fn gleams(name: Lettering) -> Shape {
+  if name.size < 70 { return union([]) }
+
+  core = name.shape().grown(name.size * -0.04)
+  core.minus(core.moved(point(-1, 1) * (name.size * 0.02)))
+}
+
+pub fn design(name: Str, edit rng: Rng) -> Design {
+  palette = pick(edit rng, Palette.all)
+  style = Style { has_serifs: rng.chance(0.6), slant: pick(edit rng, [0.0, 0.0, 0.14]) }
+  backward = lettering.fit(name, style, name_area).placed(Placement { scale: point(-1, 1) })
+  letters = backward.shape()
+  outlined = letters.grown(0.8 + backward.size * 0.016)
+  shaded = extruded(outlined, backward.size * 0.075)
+  clearance = shaded.grown(7)
+
+  (words, comma_at) = set_motto(pick(edit rng, Motto.all))
+  big_comma = comma().mirrored().moved(comma_at)
+
+  waves = across(120, part => waterline_y - 11 * (1 - (part * 5 * tau).sin().abs()))
+  inside = rectangle(picture)
+  land = inside.minus(below(waves))
+  field = below(skyline_points(pick(edit rng, Skyline.all))).minus(rays(edit rng).minus(clearance))
+
+  // Each shape reaches a little way into what's been cut before it, so as to leave no hairline.
+  Design {
+    palette,
+    name: backward,
+    perch: comma_at - point(0, 11),
+    keyline: inside.grown(3).minus(inside.grown(-1)),
+    name_outline: outlined.minus(letters),
+    motto: union([
+      words,
+      big_comma.grown(3).minus(big_comma),
+      stroke(waves, _ => 2.2).within(inside),
+    ]),
+    field: field.plus(breezes(edit rng)).within(land).minus(shaded),
+    sky: land.minus(shaded).plus(gleams(backward)),
+    shade: shaded.grown(1.5).minus(letters.grown(1)),
+    pond: inside.within(below(waves))
+      .minus(big_comma.grown(1.5).plus(ripples(edit rng).minus(big_comma.grown(30)))),
+  }
+}
