@@ -21,6 +21,12 @@ pub fn bezier(from: Point, control: Point, to: Point, part: F64) -> Point {
   from.mix(control, part).mix(control.mix(to, part), part)
 }
 
+pub fn length(line: [Point]) -> F64 {
+  var total = 0.0
+  for at in 1..line.size { total += (line[at] - line[at - 1]).length() }
+  total
+}
+
 // How far along a segment, from 0 to 1, it comes closest to `target`.
 pub fn closest_part(from: Point, to: Point, target: Point) -> F64 {
   along = to - from
