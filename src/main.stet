@@ -1,7 +1,8 @@
-// hold-still-duck NAME [--seed N] [-o FILE]
+// hold-still-duck NAME [--seed N] [-o FILE] [--sign | --at TIME]
 import cli
 import io
 import system
+import ./cartoon
 import ./font { NoGlyph }
 import ./lettering { Unreadable }
 import ./sign
@@ -13,13 +14,20 @@ data Options {
   name: Text,      // the shop's name
   seed: u64 = 1,   // which chase to stage
   out: cli.File?,  // save the SVG here instead of printing it
-}
+  sign: Bool,      // draw only the finished sign
+  at: Duration?,   // draw only the frame at this time, such as 12.5s
+} where not (sign and at is not none), "--sign and --at can't be used together"
 
 Options is cli.Cli { name as "NAME", seed as "-s --seed", out as "-o --out" }
 
 fn draw(options: Options) -> Text {
   staged = story.stage(options.name, options.seed)
-  sign.picture(options.name, staged.block, staged.design.palette)
+  if options.sign {
+    return sign.picture(options.name, staged.block, staged.design.palette)
+  }
+
+  if options.at is some(time) { return cartoon.still(options.name, staged, time.ms()) }
+  cartoon.moving(options.name, staged)
 }
 
 fn report(exit_code: u8, message: Str) -> u8 {

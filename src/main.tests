@@ -26,3 +26,15 @@ test "it refuses a name that it can't print readably" with scenarios {
     expect run_command("Bo --seed -1").exit_code == 2
   })
 }
+
+test "a still and the sign have no animation" with scenarios {
+  with_tool(() => {
+    expect run_command("Bo").stdout.contains("<animate")
+    for options in ["--sign", "--at 2s", "--at 100h"] {
+      picture = run_command("Bo {options}").stdout
+      expect picture.starts_with("<svg ") and not picture.contains("<animate")
+    }
+
+    expect run_command("Bo --sign --at 2s").exit_code == 2
+  })
+}

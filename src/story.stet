@@ -1,30 +1,56 @@
-// Stages one printing, from the fresh block to the finished sign.
-import random
-import ./block { Block, Cut }
-import ./design { Design }
-import ./shape
-import ./trace
+// Stages one printing, from the fresh block to the finished sign. It's written in the order that
+// things happen: each action plans its movements from `now`, and moves `now` on.
+part carving
 
-pub data Story { design: Design, block: Block }
+import random { Rng }
+import ./block { Block, Cut, face }
+import ./design { Design }
+import ./geometry { Outline, Point, Rect, point }
+import ./printmaker { Printmaker, Tool }
+import ./shape { Shape, rectangle }
+import ./trace
+import ./track { Ease }
+
+pub type Story {
+  pub readonly design: Design,
+  pub readonly block: Block = Block(),
+  pub readonly printmaker: Printmaker = Printmaker {},
+  pub readonly renewed_at: Int = 0,  // when the fresh block replaces the carved one
+  now: Int = 0,
+  rng: Rng,
+}
+
+pub fn Story.length(self) -> Int { @now }
+
+fn milliseconds(time: F64) -> Int { time.round().to_int() else panic("a time is finite") }
+
+fn Story.print(edit self) {
+  @block.press(@now)
+  @now += 500
+}
 
 pub fn stage(name: Str, seed: u64) -> Story {
-  var rng = random.new(seed), block = Block()
+  var rng = random.new(seed)
   plan = design.design(name, edit rng)
-  rounds: List<List<shape.Shape>> = [
-    [plan.keyline, plan.name_outline, plan.motto],
-    [plan.field],
-    [plan.sky],
-    [plan.shade, plan.pond],
-  ]
+  var story = Story { design: plan, rng, now: 500 }
 
-  for shapes in rounds {
-    for area in shapes {
-      start = block.busy_until
-      block.carve(Cut { outline: trace.outline(area), route: [], width: 0, start, end: start + 1 })
-    }
+  story.cut_keyline()
+  story.clear(plan.name_outline, 3)
+  story.clear(plan.motto, 2)
+  story.print()
 
-    block.press(block.busy_until)
-  }
+  story.clear(plan.field, 4)
+  story.print()
 
-  Story { design: plan, block }
+  story.clear(plan.sky, 4)
+  story.print()
+
+  story.clear(plan.shade, 3)
+  story.clear(plan.pond, 4)
+  story.print()
+
+  story.printmaker.wrist.move(story.now, 400, printmaker.resting_wrist)
+  story.renewed_at = story.now
+  story.now += 500
+  story
 }

@@ -1,0 +1,31 @@
+// Puts the whole picture together, from back to front.
+import ./lino
+import ./reel { Reel }
+import ./sign
+import ./story { Story }
+import ./svg
+import ./workshop
+
+fn draw(name: Str, story: Story, reel: Reel) -> Text {
+  palette = story.design.palette
+  layers = [
+    "<defs>{sign.definitions(story.block)}{lino.definitions(story.design)}</defs>\n",
+    workshop.wall(palette),
+    story.printmaker.draw_body(reel, palette.deep),
+    workshop.furniture(palette),
+    lino.draw(reel, story.block, story.renewed_at),
+    story.printmaker.draw_arm(reel),
+  ]
+
+  svg.document(name, workshop.view, layers.join(""))
+}
+
+pub fn moving(name: Str, story: Story) -> Text {
+  draw(name, story, Reel { length: story.length(), poster: story.renewed_at - 1, is_still: false })
+}
+
+// One frame. A time past the end of the loop is in a later time around.
+pub fn still(name: Str, story: Story, time: Int) -> Text {
+  length = story.length()
+  draw(name, story, Reel { length, poster: time.floor_mod(length), is_still: true })
+}

@@ -1,0 +1,71 @@
+// Draws the block as it's carved. The lino is seen through a mask to which cuts are only ever
+// added, until the sign lands on top of it as a fresh block.
+import random
+import ./block { Block, Cut, face }
+import ./design { Design, between }
+import ./geometry { Rect, point }
+import ./reel { Reel }
+import ./sign
+import ./svg { group, number, pair, rect }
+import ./trace
+import ./track { Track, during }
+import ./workshop { outlined }
+
+// The face of a fresh block, with the name penciled on it backward.
+pub fn definitions(plan: Design) -> Text {
+  name = svg.outline_data(trace.outline(plan.name.shape()))
+  group(
+    "id='fresh'",
+    """
+      {rect(face, "fill='#858a8c'")}
+      <path d='{name}' fill='#6c7178' stroke='#565962' stroke-width='1.5'/>
+      """,
+  )
+}
+
+pub fn edge() -> Text {
+  rect(Rect { ..face.grown(1), bottom: face.bottom + 11 }, "rx='2' fill='#55565c' {outlined}")
+}
+
+// The furrows at the bottom of the cuts, which are too low to take ink.
+fn floor() -> Text {
+  var rng = random.new(0), furrows = ""
+  for _ in 0..420 {
+    from = point(between(edit rng, face.left + 12, face.right - 12), between(edit rng, 4, 526))
+    bend = point(between(edit rng, -7, 7), 18)
+    furrows += "M{pair(from)}q{pair(bend)} {number(between(edit rng, -8, 8))} 38"
+  }
+
+  "{rect(face, "fill='#e9ddc4'")}<path d='{furrows}' fill='none' stroke='#d6c6a5' stroke-width='2.5'/>"
+}
+
+// While a cut is being made, it shows only where the gouge has been.
+fn cut_in_progress(reel: Reel, index: Int, cut: Cut) -> Text {
+  var left = Track(1)
+  left.move(cut.start, cut.end - cut.start, 0, :steady)
+  left.jump(cut.end + 2, 1)
+  trail = reel.tracked("stroke-dashoffset", left).element(
+    "path",
+    """
+      d='{svg.line_data(cut.route)}' pathLength='1' stroke-dasharray='1 2' fill='none' stroke='#000' stroke-width='{number(cut.width)}' clip-path='url(#inside{index})'
+      """,
+  )
+
+  reel.shown(during(cut.start, cut.end), trail)
+}
+
+pub fn draw(reel: Reel, block: Block, renewed_at: Int) -> Text {
+  var clips = "", cuts = ""
+  for index, cut in block.cuts {
+    clips += "<clipPath id='inside{index}'>{sign.use_cut(index)}</clipPath>"
+    cuts += cut_in_progress(reel, index, cut)
+    cuts += reel.shown(during(cut.end, renewed_at), sign.use_cut(index))
+  }
+
+  """
+    <defs>{clips}{sign.lino_mask("lino", cuts)}</defs>
+    {edge()}{floor()}
+    {group("transform='translate(1 3)'", rect(face, "fill='#b9a683' mask='url(#lino)'"))}
+    {group("id='surface' mask='url(#lino)'", "<use href='#fresh'/>")}
+    """
+}
