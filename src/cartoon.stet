@@ -13,8 +13,9 @@ fn draw(name: Str, story: Story, reel: Reel) -> Text {
     workshop.wall(palette),
     story.printmaker.draw_body(reel, palette.deep),
     workshop.furniture(palette),
-    lino.draw(reel, story.block, story.renewed_at),
-    story.printmaker.draw_arm(reel),
+    lino.draw(reel, story.block, story.coats, palette, story.renewed_at),
+    story.sheet.draw(reel, palette),
+    story.printmaker.draw_arm(reel, palette),
   ]
 
   svg.document(name, workshop.view, layers.join(""))

@@ -14,11 +14,11 @@ import ./shape { Placement, Shape, disc, polygon, rectangle, sliver, stroke, uni
 pub const rounds = 4
 
 pub table Palette | yellow: Str | orange: Str | deep: Str | dark: Str | wall: Str {
-  millpond        | "#fbd85a"   | "#f28a30"   | "#1f8a8a" | "#1b2a41" | "#c9d8cb"
-  fireside        | "#fcdc6b"   | "#f6953a"   | "#cf3a2c" | "#35192b" | "#b9cdd0"
-  riverbank       | "#f7dc6a"   | "#ee8f38"   | "#3f8347" | "#1c2e27" | "#e3c9bb"
-  harbor          | "#ffdb66"   | "#f5853f"   | "#2f6db5" | "#171f3d" | "#dfd3b4"
-  damson          | "#fbdf74"   | "#f7913f"   | "#a8326b" | "#2a1838" | "#c3d3c0"
+  millpond        | "#f9cd3d"   | "#f28a30"   | "#1f8a8a" | "#1b2a41" | "#c9d8cb"
+  fireside        | "#fbd044"   | "#f6953a"   | "#cf3a2c" | "#35192b" | "#b9cdd0"
+  riverbank       | "#f4cf45"   | "#ee8f38"   | "#3f8347" | "#1c2e27" | "#e3c9bb"
+  harbor          | "#ffd042"   | "#f5853f"   | "#2f6db5" | "#171f3d" | "#dfd3b4"
+  damson          | "#fad34e"   | "#f7913f"   | "#a8326b" | "#2a1838" | "#c3d3c0"
 }
 
 pub fn Palette.ink(self, round: Int) -> Str { [@yellow, @orange, @deep, @dark][round] }

@@ -2,7 +2,7 @@
 // added, until the sign lands on top of it as a fresh block.
 import random
 import ./block { Block, Cut, face }
-import ./design { Design, between }
+import ./design { Design, Palette, between }
 import ./geometry { Rect, point }
 import ./reel { Reel }
 import ./sign
@@ -10,6 +10,9 @@ import ./svg { group, number, pair, rect }
 import ./trace
 import ./track { Track, during }
 import ./workshop { outlined }
+
+// One rolling of ink, which covers the lino to the right of `edge`.
+pub data Coat { edge: Track, wetness: Track }
 
 // The face of a fresh block, with the name penciled on it backward.
 pub fn definitions(plan: Design) -> Text {
@@ -54,7 +57,13 @@ fn cut_in_progress(reel: Reel, index: Int, cut: Cut) -> Text {
   reel.shown(during(cut.start, cut.end), trail)
 }
 
-pub fn draw(reel: Reel, block: Block, renewed_at: Int) -> Text {
+pub fn draw(reel: Reel, block: Block, coats: [Coat], palette: Palette, renewed_at: Int) -> Text {
+  var surface = "<use href='#fresh'/>"
+  for round, coat in coats {
+    ink = "width='800' height='{number(face.height())}' fill='{palette.ink(round)}'"
+    surface += reel.faded(coat.wetness, reel.tracked("x", coat.edge).element("rect", ink))
+  }
+
   var clips = "", cuts = ""
   for index, cut in block.cuts {
     clips += "<clipPath id='inside{index}'>{sign.use_cut(index)}</clipPath>"
@@ -66,6 +75,6 @@ pub fn draw(reel: Reel, block: Block, renewed_at: Int) -> Text {
     <defs>{clips}{sign.lino_mask("lino", cuts)}</defs>
     {edge()}{floor()}
     {group("transform='translate(1 3)'", rect(face, "fill='#b9a683' mask='url(#lino)'"))}
-    {group("id='surface' mask='url(#lino)'", "<use href='#fresh'/>")}
+    {group("id='surface' mask='url(#lino)'", surface)}
     """
 }

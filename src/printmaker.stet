@@ -1,4 +1,5 @@
 // The printmaker, who peers over the easel and works with one very long arm.
+import ./design { Palette }
 import ./geometry { Point, point }
 import ./reel { Reel }
 import ./svg { group, number, pair }
@@ -8,6 +9,8 @@ import ./workshop { line_color, outlined }
 // `x` and `y` say where the tool does its work, from the wrist.
 pub table Tool | x: F64 | y: F64 {
   gouge        | -75    | 130
+  roller       | -140   | 0
+  hand         | 0      | 0
 }
 
 pub fn Tool.offset(self) -> Point { point(@x, @y) }
@@ -19,6 +22,7 @@ const shoulder = point(256, -44)
 pub data Printmaker {
   wrist: Motion = Motion(resting_wrist),
   tool: Cues<Tool> = Cues(:gouge),
+  ink: Cues<Int> = Cues(0),  // which round's ink is on the roller
   temper: Track = Track(0),  // from -1 for delight to 1 for fury
 }
 
@@ -97,6 +101,22 @@ fn gouge() -> Text {
   )
 }
 
+fn Printmaker.roller(self, reel: Reel, palette: Palette) -> Text {
+  yoke = "d='M-140-304H-92Q-72-304-72-284V284Q-72 304-92 304H-140V-304M-72 0H0' fill='none'"
+  ink = reel.stepped("fill", @ink, round => palette.ink(round))
+
+  // Streaks cross it as it travels, so that it's seen to turn.
+  streaks =
+    reel.smooth("stroke-dashoffset", @wrist.x.keys, time => number(@wrist.x.at(time) * -0.4, 0))
+  """
+    <path {yoke} stroke-width='15'/><path {yoke} stroke='#c3c9d1' stroke-width='8'/>
+    <rect x='-50' y='-15' width='116' height='30' rx='15' fill='#b5532f'/>
+    {ink.element("rect", "x='-180' y='-292' width='80' height='584' rx='16'")}
+    {streaks.element("path", "d='M-174 0H-106' stroke='#fff' opacity='.4' stroke-width='540' stroke-dasharray='7 13 2 38' stroke-linecap='butt'")}
+    <path d='M-110-280V280' stroke-width='14' opacity='.16'/>
+    """
+}
+
 fn fist() -> Text {
   group(
     "transform='rotate(30)' fill='{skin}'",
@@ -109,7 +129,7 @@ fn fist() -> Text {
 }
 
 // The arm and its tool, which are in front of the block.
-pub fn Printmaker.draw_arm(self, reel: Reel) -> Text {
+pub fn Printmaker.draw_arm(self, reel: Reel, palette: Palette) -> Text {
   arm = reel.smooth("d", @wrist.keys(), time => {
     wrist = @wrist.at(time)
     elbow = shoulder.mix(wrist, 0.5) - (wrist - shoulder).perpendicular() * 0.12 + point(70, 0)
@@ -117,6 +137,7 @@ pub fn Printmaker.draw_arm(self, reel: Reel) -> Text {
   })
 
   tools = reel.shown_if(@tool, tool => tool is :gouge, gouge())
+    + reel.shown_if(@tool, tool => tool is :roller, @roller(reel, palette))
   group(
     "id='hands'",
     """

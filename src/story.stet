@@ -1,20 +1,25 @@
 // Stages one printing, from the fresh block to the finished sign. It's written in the order that
 // things happen: each action plans its movements from `now`, and moves `now` on.
-part carving
+part carving, printing
 
 import random { Rng }
 import ./block { Block, Cut, face }
 import ./design { Design }
 import ./geometry { Outline, Point, Rect, point }
+import ./lino { Coat }
 import ./printmaker { Printmaker, Tool }
 import ./shape { Shape, rectangle }
+import ./sheet { Sheet }
 import ./trace
-import ./track { Ease }
+import ./track { Ease, Track }
+import ./workshop
 
 pub type Story {
   pub readonly design: Design,
   pub readonly block: Block = Block(),
   pub readonly printmaker: Printmaker = Printmaker {},
+  pub readonly coats: List<Coat> = [],
+  pub readonly sheet: Sheet = Sheet {},
   pub readonly renewed_at: Int = 0,  // when the fresh block replaces the carved one
   now: Int = 0,
   rng: Rng,
@@ -25,8 +30,8 @@ pub fn Story.length(self) -> Int { @now }
 fn milliseconds(time: F64) -> Int { time.round().to_int() else panic("a time is finite") }
 
 fn Story.print(edit self) {
-  @block.press(@now)
-  @now += 500
+  @roll()
+  @press()
 }
 
 pub fn stage(name: Str, seed: u64) -> Story {
@@ -49,8 +54,7 @@ pub fn stage(name: Str, seed: u64) -> Story {
   story.clear(plan.pond, 4)
   story.print()
 
-  story.printmaker.wrist.move(story.now, 400, printmaker.resting_wrist)
-  story.renewed_at = story.now
+  story.renew()
   story.now += 500
   story
 }

@@ -7,7 +7,7 @@ import ./svg { group, number, rect }
 pub const view = Rect { left: -440, top: -280, right: 1240, bottom: 665 }
 pub const easel = face.grown(24)
 pub const bench_y = 606.0
-pub const hook = point(815, -205)
+pub const hook = point(815, -176)
 
 pub const line_color = "#2b2230"
 pub const outlined = "stroke='{line_color}' stroke-width='3.5'"
@@ -17,6 +17,7 @@ pub fn wall(palette: Palette) -> Text {
   """
     {rect(view.grown(40), "fill='{palette.wall}'")}
     <path d='{stripes}' stroke='#fff' opacity='.2' stroke-width='1000' stroke-dasharray='34 22 5 22' stroke-linecap='butt'/>
+    <path d='M{svg.pair(hook)}v-30m-8 0h16' stroke='#8a6a2a' stroke-width='9'/>
 
     """
 }

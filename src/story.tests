@@ -1,0 +1,77 @@
+import ./font
+
+table Shop | title: Str {
+  bakery   | "Rosa's Bakery"
+  thin     | "I"
+  round    | "O"
+  accented | "Café Müller & Søn"
+  one_word | "Ironmongery"
+  dotted   | "J. 7 L.T."
+  long     | "The Quick Brown Fox Jumps Over The Lazy Dog Grooming Parlor, Tea Room and Bicycle Repair Works Since 1987"
+}
+
+// Points spread over the whole block.
+fn samples() -> List<Point> {
+  var points = List<Point>()
+  for x in -355..360 by 23 {
+    for y in 5..570 by 19 { points.push(point(F64(x), F64(y))) }
+  }
+
+  points
+}
+
+fn inks_at(story: Story, on_block: Point) -> Int {
+  [0, 1, 2, 3].count(round => story.block.prints(round, block.mirror(on_block)))
+}
+
+test "each ink is rolled on after the carving, and pressed in register" (shop: Shop, seed: u64) {
+  story = stage(shop.title, seed)
+  expect story.block.impressions.size == 4
+  for round, impression in story.block.impressions {
+    time = impression.time
+    expect story.sheet.at.at(time) == point(0, 0) and story.sheet.flip.at(time) == -1
+    expect story.sheet.swing.at(time) == 0 and story.sheet.bow.at(time) == 0
+    expect story.sheet.inks[round].at(time) == 0
+      and story.sheet.inks[round].at(story.renewed_at - 2) == 1
+
+    coat = story.coats[round]
+    expect coat.edge.at(story.block.cuts[impression.cut_count - 1].end) >= face.right
+    expect coat.edge.at(time) <= face.left and coat.wetness.at(time) == 1
+  }
+
+  // Bare paper and all four inks are left showing.
+  showing = samples().map(at => inks_at(story, at))
+  expect [0, 1, 2, 3, 4].all(count => showing.has(count))
+}
+
+test "the gouge is at each cut while it's made" (shop: Shop, seed: u64) {
+  story = stage(shop.title, seed)
+  for cut in story.block.cuts {
+    expect cut.end < story.renewed_at
+    for time in [cut.start, (cut.start + cut.end) / 2, cut.end] {
+      expect story.printmaker.tool.at(time) == :gouge
+      expect cut.outline.bounds.grown(cut.width).holds(story.printmaker.tip(time))
+    }
+  }
+}
+
+test "the name is readable on the finished sign" (shop: Shop, seed: u64) {
+  story = stage(shop.title, seed)
+  glyphs = story.design.name.glyphs()
+  expect glyphs.map(glyph => glyph.text).join("")
+    == font.glyphs(shop.title.replace(" ", ""), font.Style {}).map(glyph => glyph.text).join("")
+
+  // Nearly all of each letter's skeleton is in the dark ink.
+  for glyph in glyphs {
+    nibs = glyph.nibs()
+    expect nibs.count(nib => inks_at(story, nib.at) == 4) * 100 >= nibs.size * 80
+  }
+
+  // Nothing else near the name is, so the letters stand out. On the sign they read left to right.
+  letters = trace.outline(story.design.name.shape().grown(2))
+  expect samples()
+    .all(at => not letters.bounds.holds(at) or letters.covers(at) or inks_at(story, at) < 4)
+  for line in story.design.name.lines {
+    expect line.map(glyph => block.mirror(glyph.bounds().center()).x).is_sorted()
+  }
+}
