@@ -16,6 +16,7 @@ fn draw(name: Str, story: Story, reel: Reel) -> Text {
     lino.draw(reel, story.block, story.coats, palette, story.renewed_at),
     story.sheet.draw(reel, palette),
     story.printmaker.draw_arm(reel, palette),
+    svg.group("id='duck'", story.duck.draw(reel, palette)),
   ]
 
   svg.document(name, workshop.view, layers.join(""))

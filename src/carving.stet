@@ -58,10 +58,10 @@ fn Story.carve(edit self, stroke: Stroke, duration: Int) {
   @now += duration
 }
 
-// Cuts away a large area a strip at a time, starting on the side where the gouge is.
+// Cuts away a large area a strip at a time, starting on the duck's side and driving it across.
 fn Story.clear(edit self, area: Shape, strips: Int) {
   bounds = area.bounds().overlap(face)
-  heading = if @printmaker.tip(@now).x > bounds.center().x { -1.0 } else { 1.0 }
+  heading = if @duck.spot().x > bounds.center().x { -1.0 } else { 1.0 }
   pitch = bounds.width() / F64(strips)
   for number in 0..strips {
     x = bounds.center().x + heading * (pitch * (F64(number) + 0.5) - bounds.width() / 2)
@@ -71,9 +71,14 @@ fn Story.clear(edit self, area: Shape, strips: Int) {
     // A short name leaves some strips with nothing in them.
     if stroke.route.is_empty() { continue }
 
-    @reach(if number == 0 { 260 } else { 70 }, stroke.route[0])
+    @reach(if number == 0 { 260 } else { 60 }, stroke.route[0])
+    @retreat(stroke, heading * pitch)
+    @now += 30
     @carve(stroke, 110 + milliseconds(geometry.length(stroke.route) / 3.2))
   }
+
+  @now = max(@now, @duck.lands_at())
+  @duck.face.set(@now, :calm)
 }
 
 // Runs the gouge right around the block, just inside the frame.
@@ -82,4 +87,5 @@ fn Story.cut_keyline(edit self) {
   corners = [point(right, top), point(left, top), point(left, bottom), point(right, bottom)]
   @reach(260, corners[0])
   @carve(along(@design.keyline, corners + [corners[0]], 12), 800)
+  @watch(@now - 800)
 }

@@ -56,6 +56,7 @@ pub data Design {
   motto: Shape,         // round 0
   field: Shape,         // round 1
   sky: Shape,           // round 2
+  reflection: Shape,    // round 2
   shade: Shape,         // round 3
   pond: Shape,          // round 3
 }
@@ -106,19 +107,19 @@ fn breezes(edit rng: Rng) -> Shape {
   union(flicks)
 }
 
-// Ridges left standing in the pond, above and below the motto.
+// The sky's reflection in the pond, above and below the motto.
 fn ripples(edit rng: Rng) -> Shape {
-  var ridges = List<Shape>()
+  var glints = List<Shape>()
   for y in [444.0, 453.0, 515.0, 526.0, 537.0, 546.0] {
     var x = between(edit rng, -190, -150)
     while x < 140 {
       length = between(edit rng, 30, 64)
-      ridges.push(sliver(point(x, y), point(x + length, y), 1.2, between(edit rng, 1, 6)))
+      glints.push(sliver(point(x, y), point(x + length, y), 1.2, between(edit rng, 1, 6)))
       x += length + between(edit rng, 12, 46)
     }
   }
 
-  union(ridges)
+  union(glints)
 }
 
 // A comma that's big enough to stand on, with its head at the origin.
@@ -188,8 +189,8 @@ pub fn design(name: Str, edit rng: Rng) -> Design {
     ]),
     field: field.plus(breezes(edit rng)).within(land).minus(shaded),
     sky: land.minus(shaded).plus(gleams(backward)),
+    reflection: ripples(edit rng).minus(big_comma.grown(12)),
     shade: shaded.grown(1.5).minus(letters.grown(1)),
-    pond: inside.within(below(waves))
-      .minus(big_comma.grown(1.5).plus(ripples(edit rng).minus(big_comma.grown(30)))),
+    pond: inside.within(below(waves)).minus(big_comma.grown(1.5)),
   }
 }

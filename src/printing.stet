@@ -49,7 +49,7 @@ fn Story.press(edit self) {
   @block.press(laid_at)
   @rub()
   @sheet.inks[round].move(laid_at, @now - laid_at, 1, :steady)
-  @coats[round].wetness.jump(@now, 0.14)  // The paper takes all but a stain.
+  @coats[round].wetness.jump(@now, 0.07)  // The paper takes all but a stain.
 
   @reach(200, sheet.on_block + sheet.clip)
   @carry_sheet(sheet.hanging, 1)

@@ -1,21 +1,23 @@
 // Stages one printing, from the fresh block to the finished sign. It's written in the order that
 // things happen: each action plans its movements from `now`, and moves `now` on.
-part carving, printing
+part carving, footing, printing
 
 import random { Rng }
 import ./block { Block, Cut, face }
-import ./design { Design }
+import ./design { Design, between }
+import ./duck { Duck, Stance }
 import ./geometry { Outline, Point, Rect, point }
 import ./lino { Coat }
 import ./printmaker { Printmaker, Tool }
 import ./shape { Shape, rectangle }
 import ./sheet { Sheet }
 import ./trace
-import ./track { Ease, Track }
+import ./track { Ease, Motion, Track }
 import ./workshop
 
 pub type Story {
   pub readonly design: Design,
+  pub readonly duck: Duck,
   pub readonly block: Block = Block(),
   pub readonly printmaker: Printmaker = Printmaker {},
   pub readonly coats: List<Coat> = [],
@@ -37,7 +39,13 @@ fn Story.print(edit self) {
 pub fn stage(name: Str, seed: u64) -> Story {
   var rng = random.new(seed)
   plan = design.design(name, edit rng)
-  var story = Story { design: plan, rng, now: 500 }
+  home = design.pick(edit rng, design.sky_spots)
+  var story = Story {
+    design: plan,
+    duck: Duck { ground: Motion(home), facing: Track(1) },
+    rng,
+    now: 500,
+  }
 
   story.cut_keyline()
   story.clear(plan.name_outline, 3)
@@ -48,6 +56,7 @@ pub fn stage(name: Str, seed: u64) -> Story {
   story.print()
 
   story.clear(plan.sky, 4)
+  story.clear(plan.reflection, 1)
   story.print()
 
   story.clear(plan.shade, 3)
@@ -55,6 +64,8 @@ pub fn stage(name: Str, seed: u64) -> Story {
   story.print()
 
   story.renew()
+  story.go(home)
+  story.duck.facing.jump(story.now, 1)
   story.now += 500
   story
 }

@@ -75,3 +75,13 @@ test "the name is readable on the finished sign" (shop: Shop, seed: u64) {
     expect line.map(glyph => block.mirror(glyph.bounds().center()).x).is_sorted()
   }
 }
+
+test "the duck never stands on lino that isn't there" (shop: Shop, seed: u64) {
+  story = stage(shop.title, seed)
+  bird = story.duck
+  for time in 0..story.renewed_at by 15 {
+    if bird.stance.at(time) is :on_lino and bird.lift.at(time) == 0 {
+      expect story.block.has_lino(bird.ground.at(time), time)
+    }
+  }
+}
