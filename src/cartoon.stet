@@ -9,7 +9,6 @@ import ./workshop
 fn draw(name: Str, story: Story, reel: Reel) -> Text {
   palette = story.design.palette
   layers = [
-    "<defs>{sign.definitions(story.block)}{lino.definitions(story.design)}</defs>\n",
     workshop.wall(palette),
     story.printmaker.draw_body(reel, palette.deep),
     workshop.furniture(palette),
@@ -17,9 +16,12 @@ fn draw(name: Str, story: Story, reel: Reel) -> Text {
     story.sheet.draw(reel, palette),
     story.printmaker.draw_arm(reel, palette),
     svg.group("id='duck'", story.duck.draw(reel, palette)),
+    svg.group("id='scraps'", story.scraps.map(scrap => scrap.draw(reel)).join("")),
+    svg.group("id='balloons'", story.balloons.map(balloon => balloon.draw(reel)).join("")),
   ]
 
-  svg.document(name, workshop.view, layers.join(""))
+  definitions = "<defs>{sign.definitions(story.block)}{lino.definitions(story.design)}</defs>\n"
+  svg.document(name, workshop.view, definitions + story.camera.film(reel, layers.join("")))
 }
 
 pub fn moving(name: Str, story: Story) -> Text {

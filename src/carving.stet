@@ -55,7 +55,17 @@ fn Story.carve(edit self, stroke: Stroke, duration: Int) {
   Stroke { outline, route, width } = stroke
   @block.carve(Cut { outline, route, width, start: @now, end: @now + duration })
   @printmaker.wrist.follow(@now, duration, route.map(at => at - Tool.gouge.offset()))
+  for part in [0.3, 0.8] { @throw_curl(@now + milliseconds(F64(duration) * part)) }
   @now += duration
+}
+
+// A curl of lino flies off the gouge, and joins the litter on the bench.
+fn Story.throw_curl(edit self, time: Int) {
+  tip = @printmaker.tip(time)
+  landing = point(tip.x + between(edit @rng, -70, 150), between(edit @rng, 618, 654))
+  var curl = Flying(:curl, tip, time)
+  curl.toss(time, 620 + milliseconds(landing.y - tip.y) / 2, between(edit @rng, 40, 110), landing)
+  @scraps.push(curl)
 }
 
 // Cuts away a large area a strip at a time, starting on the duck's side and driving it across.

@@ -97,9 +97,9 @@ fn rays(edit rng: Rng) -> Shape {
 fn breezes(edit rng: Rng) -> Shape {
   var flicks = List<Shape>()
   for x in [-338.0, -170.0, 0.0, 170.0, 338.0] {
-    for y in [30.0, 40.0, 50.0] {
+    for y in [26.0, 34.0] {
       middle = point(x + between(edit rng, -12, 12), y)
-      half = point(between(edit rng, 14, 44 - y / 3), 0)
+      half = point(between(edit rng, 16, 62 - y), 0)
       flicks.push(sliver(middle - half, middle + half, 1.5, between(edit rng, -4, 4)))
     }
   }
@@ -111,8 +111,8 @@ fn breezes(edit rng: Rng) -> Shape {
 fn ripples(edit rng: Rng) -> Shape {
   var glints = List<Shape>()
   for y in [444.0, 453.0, 515.0, 526.0, 537.0, 546.0] {
-    var x = between(edit rng, -190, -150)
-    while x < 140 {
+    var x = between(edit rng, -178, -150)
+    while x < 116 {
       length = between(edit rng, 30, 64)
       glints.push(sliver(point(x, y), point(x + length, y), 1.2, between(edit rng, 1, 6)))
       x += length + between(edit rng, 12, 46)
@@ -155,7 +155,7 @@ fn gleams(name: Lettering) -> Shape {
   if name.size < 70 { return union([]) }
 
   core = name.shape().grown(name.size * -0.04)
-  core.minus(core.moved(point(-1, 1) * (name.size * 0.02)))
+  core.minus(core.moved(point(-1, 1) * (name.size * 0.026)))
 }
 
 pub fn design(name: Str, edit rng: Rng) -> Design {

@@ -70,4 +70,8 @@ fn Story.renew(edit self) {
   }
 
   @printmaker.ink.set(@now, 0)
+  @printmaker.temper.move(@now, 300, 0)
+  for edit scrap in @scraps {
+    if scrap.is_shown.at(@now) { scrap.vanish(@now) }
+  }
 }

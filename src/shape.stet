@@ -48,8 +48,8 @@ pub fn sliver(from: Point, to: Point, radius: F64, bend: F64 = 0) -> Shape {
   stroke(points, part => 0.3 + radius * 4 * part * (1 - part))
 }
 
-pub fn Shape.plus(self, other: Shape) -> Shape { :union([self, other]) }
-pub fn Shape.minus(self, other: Shape) -> Shape { :difference(self, other) }
+pub fn Shape.plus(take self, other: Shape) -> Shape { :union([self, other]) }
+pub fn Shape.minus(take self, other: Shape) -> Shape { :difference(self, other) }
 pub fn Shape.within(self, other: Shape) -> Shape { :intersection(self, other) }
 
 // Moves every edge outward, or inward if `margin` is negative.

@@ -1,12 +1,15 @@
 // Stages one printing, from the fresh block to the finished sign. It's written in the order that
 // things happen: each action plans its movements from `now`, and moves `now` on.
-part carving, footing, printing
+part carving, footing, gags, printing
 
 import random { Rng }
 import ./block { Block, Cut, face }
+import ./casting { Act }
 import ./design { Design, between }
-import ./duck { Duck, Stance }
-import ./geometry { Outline, Point, Rect, point }
+import ./duck { Duck, Face, Stance }
+import ./effects { Balloon, Camera, Flying }
+import ./figures
+import ./geometry { Outline, Point, Rect, point, polar }
 import ./lino { Coat }
 import ./printmaker { Printmaker, Tool }
 import ./shape { Shape, rectangle }
@@ -17,11 +20,15 @@ import ./workshop
 
 pub type Story {
   pub readonly design: Design,
+  pub readonly acts: List<Act>,
   pub readonly duck: Duck,
   pub readonly block: Block = Block(),
   pub readonly printmaker: Printmaker = Printmaker {},
   pub readonly coats: List<Coat> = [],
   pub readonly sheet: Sheet = Sheet {},
+  pub readonly balloons: List<Balloon> = [],
+  pub readonly scraps: List<Flying> = [],
+  pub readonly camera: Camera = Camera {},
   pub readonly renewed_at: Int = 0,  // when the fresh block replaces the carved one
   now: Int = 0,
   rng: Rng,
@@ -39,22 +46,27 @@ fn Story.print(edit self) {
 pub fn stage(name: Str, seed: u64) -> Story {
   var rng = random.new(seed)
   plan = design.design(name, edit rng)
-  home = design.pick(edit rng, design.sky_spots)
+  acts = casting.cast(edit rng)
+  home = acts[0].spot
   var story = Story {
     design: plan,
+    acts,
     duck: Duck { ground: Motion(home), facing: Track(1) },
     rng,
-    now: 500,
+    now: 200,
   }
 
+  story.perform_gags()
   story.cut_keyline()
   story.clear(plan.name_outline, 3)
   story.clear(plan.motto, 2)
   story.print()
 
+  story.perform_gags()
   story.clear(plan.field, 4)
   story.print()
 
+  story.perform_gags()
   story.clear(plan.sky, 4)
   story.clear(plan.reflection, 1)
   story.print()

@@ -85,3 +85,29 @@ test "the duck never stands on lino that isn't there" (shop: Shop, seed: u64) {
     }
   }
 }
+
+// How much of a mark, in percent, is left showing exactly this many inks.
+fn share_with_inks(story: Story, mark: Shape, inks: Int) -> Int {
+  outline = trace.outline(mark.grown(-1))
+  var inside = List<Point>()
+  for x in -360..360 by 3 {
+    for y in 0..570 by 3 {
+      if outline.covers(point(F64(x), F64(y))) { inside.push(point(F64(x), F64(y))) }
+    }
+  }
+
+  inside.count(at => inks_at(story, at) == inks) * 100 / inside.size
+}
+
+fn spot_of(story: Story, gag: casting.Gag) -> Point {
+  (story.acts.first_where(act => act.gag == gag) else panic("every chase has this gag")).spot
+}
+
+test "the sign has a white duck, a yellow wing and three orange feet" (shop: Shop, seed: u64) {
+  story = stage(shop.title, seed)
+  expect share_with_inks(story, figures.portrait().moved(spot_of(story, :portrait)), 0) == 100
+  expect share_with_inks(story, figures.wing().moved(spot_of(story, :wing)), 1) == 100
+
+  feet = figures.footsteps(spot_of(story, :feet))
+  expect feet.map(((_, foot)) => share_with_inks(story, foot, 2)) == [100, 100, 100]
+}
