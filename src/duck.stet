@@ -1,9 +1,12 @@
 // The duck: how it's jointed, its basic moves, and how it's drawn. It's drawn facing right, with
 // the origin between its feet.
 import ./design { Palette }
+import ./figures
 import ./geometry { Point, point }
 import ./reel { Reel }
-import ./svg { group, number, pair }
+import ./sign
+import ./svg { group, number, outline_data, pair }
+import ./trace
 import ./track { Cues, Motion, Track }
 import ./workshop { line_color, outlined }
 
@@ -12,6 +15,8 @@ pub type Face = calm | shut | alarmed | smug | dizzy | happy
 pub type Stance =
   | on_lino    // or in the air above it, if it has any lift
   | elsewhere  // on something that isn't the block
+  | flattened
+  | under_paper
   | unseen
 
 pub data Duck {
@@ -128,6 +133,39 @@ fn Duck.draw_leg(self, reel: Reel, x: F64, swing: F64) -> Text {
   group("transform='translate({number(x)} -28)'", turned.around(leg))
 }
 
+fn Duck.colored(self, reel: Reel, palette: Palette, figure: Str) -> Text {
+  color =
+    reel.stepped("color", @ink, ink => if ink is some(round) { palette.ink(round) } else { white })
+  color.around(group("fill='currentColor' {outlined}", figure))
+}
+
+// This goes under the sheet and the roller.
+pub fn Duck.draw_flattened(self, reel: Reel, palette: Palette) -> Text {
+  figure = """
+    <path d='{outline_data(trace.outline(figures.splat()))}' stroke-width='3'/>
+    <path d='M20-105Q34-106 47-110Q54-102 44-98L26-95 44-91Q48-83 38-83L19-88Z' fill='{bill}' stroke-width='2.6'/>
+    <g fill='#fff' stroke-width='2.4'><circle cx='-6' cy='-103' r='10'/><circle cx='13' cy='-104' r='10'/></g>
+    <path d='M-9-106h0M15-101h0' stroke-width='6'/>
+    """
+
+  placed = reel.moved(@ground, @colored(reel, palette, figure))
+  reel.shown_if(@stance, stance => stance is :flattened, placed)
+}
+
+// This goes over the sheet.
+pub fn Duck.draw_lump(self, reel: Reel) -> Text {
+  lump = outline_data(trace.outline(figures.portrait().grown(9)))
+  figure = """
+    <path d='{lump}' stroke='#6b5a3a' stroke-width='22' opacity='.12'/>
+    <path d='{lump}' transform='translate(0 6)' fill='#b9a683'/>
+    <path d='{lump}' fill='{sign.paper}' stroke='#b9a683' stroke-width='2'/>
+    <path d='M-68-20-92-8M-40 4-52 24M52-14 76 0M64-56 92-58M-34-92-46-112' stroke='#b9a683' stroke-width='2.5'/>
+    """
+
+  placed = reel.moved(@ground, reel.scaled(@facing, Track(1), figure))
+  reel.shown_if(@stance, stance => stance is :under_paper, placed)
+}
+
 pub fn Duck.draw(self, reel: Reel, palette: Palette) -> Text {
   neck = reel.smooth("d", @head.keys(), time => "M18-52L{pair(neck_top + @head.at(time))}")
   head = reel.transform("translate", @head.keys(), time => pair(neck_top + @head.at(time)))
@@ -141,20 +179,12 @@ pub fn Duck.draw(self, reel: Reel, palette: Palette) -> Text {
     {head.around(@draw_head(reel))}{@draw_wing(reel, 0.66)}
     """
 
-  color =
-    reel.stepped("color", @ink, ink => if ink is some(round) { palette.ink(round) } else { white })
-  painted = color.around(group("fill='currentColor' {outlined}", figure))
-  posed = reel.scaled(
-    @facing,
-    Track(1),
-    reel.turned(@tilt, point(0, 0), reel.scaled(@width, @height, painted)),
-  )
+  squashed = reel.scaled(@width, @height, @colored(reel, palette, figure))
+  posed = reel.scaled(@facing, Track(1), reel.turned(@tilt, point(0, 0), squashed))
   lifted =
     reel.transform("translate", @lift.keys, time => "0 {number(-@lift.at(time))}").around(posed)
-  shadow = reel.shown_if(
-    @stance,
-    stance => stance is :on_lino,
-    "<ellipse rx='26' ry='6' fill='{line_color}' opacity='.2'/>",
-  )
-  reel.shown_if(@stance, stance => stance is not :unseen, reel.moved(@ground, shadow + lifted))
+  shadow = "<ellipse rx='26' ry='6' fill='{line_color}' opacity='.2'/>"
+  placed =
+    reel.moved(@ground, reel.shown_if(@stance, stance => stance is :on_lino, shadow) + lifted)
+  reel.shown_if(@stance, stance => stance is :on_lino | :elsewhere, placed)
 }

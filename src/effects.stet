@@ -35,9 +35,14 @@ pub fn Balloon.draw(self, reel: Reel) -> Text {
   reel.shown(during(@start, @end), placed)
 }
 
-pub table Scrap | drawing: Str {
-  curl          | "<path d='M-13 6Q-14-12 2-11Q14-8 9 3Q4 9-2 3Q4 2 3-3Q-5-8-5 8Z' fill='#858a8c'/>"
-  feather       | "<path d='M-17 5Q-6-13 17-6Q8 11-17 5ZM-22 8 6-3' fill='#fffdf7'/>"
+pub type Scrap = curl | feather | drop(color: Text)
+
+fn Scrap.drawing(self) -> Text {
+  match self {
+    :curl => "<path d='M-13 6Q-14-12 2-11Q14-8 9 3Q4 9-2 3Q4 2 3-3Q-5-8-5 8Z' fill='#858a8c'/>"
+    :feather => "<path d='M-17 5Q-6-13 17-6Q8 11-17 5ZM-22 8 6-3' fill='#fffdf7'/>"
+    :drop(color) => "<path d='M0-12Q15 8 0 9Q-15 8 0-12Z' fill='{color}'/>"
+  }
 }
 
 pub data Flying { scrap: Scrap, at: Motion, spin: Track = Track(0), is_shown: Cues<Bool> }
@@ -65,7 +70,7 @@ pub fn Flying.vanish(edit self, time: Int) {
 }
 
 pub fn Flying.draw(self, reel: Reel) -> Text {
-  drawing = group("stroke='{line_color}' stroke-width='2'", @scrap.drawing)
+  drawing = group("stroke='{line_color}' stroke-width='2'", @scrap.drawing())
   reel.shown(@is_shown, reel.moved(@at, reel.turned(@spin, point(0, 0), drawing)))
 }
 

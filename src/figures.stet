@@ -75,3 +75,34 @@ pub fn footsteps(spot: Point) -> List<(Point, Shape)> {
     (at, foot().placed(Placement { at, degrees: degrees * inward }))
   })
 }
+
+// The duck after the roller has been over it.
+pub fn splat() -> Shape {
+  var parts: List<Shape> = [
+    oval(point(0, -48), 31, 25),
+    line(point(0, -60), point(4, -92), 9),
+    oval(point(4, -98), 20, 17),
+    stroke([point(20, -97), point(46, -103)], part => mix(7, 5, part)),
+    stroke([point(20, -93), point(42, -87)], _ => 3.5),
+  ]
+
+  for side in [-1.0, 1.0] {
+    for tip in [point(70, -76), point(78, -60), point(72, -44), point(56, -33)] {
+      parts.push(sliver(point(side * 10, -54), tip.times(point(side, 1)), 6.5, side * -5))
+    }
+
+    parts.push(line(point(side * 12, -32), point(side * 26, -20), 3.5))
+    parts.push(foot().placed(Placement {
+      at: point(side * 36, -12),
+      scale: point(0.55, 0.55),
+      degrees: side * 128,
+    }))
+  }
+
+  eyes = [-4.0, 11.0].map(x => {
+    line(point(x - 4, -104), point(x + 4, -96), 1.4)
+      .plus(line(point(x + 4, -104), point(x - 4, -96), 1.4))
+  })
+
+  union(parts + [sliver(point(0, -34), point(0, -8), 6)]).minus(union(eyes))
+}

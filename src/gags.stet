@@ -7,21 +7,26 @@ fn Story.say(edit self, text: Str, duration: Int) {
   @balloons.push(Balloon { words, bubble, mouth, start: @now, end: @now + duration })
 }
 
+fn Story.quack(edit self, start: Int, text: Str, mouth: Point, offset: Point = point(-20, -62)) {
+  (words, bubble) = effects.speech(text, 26, offset)
+  @balloons.push(Balloon { words, bubble, mouth, start, end: start + 800 })
+}
+
 // The printmaker flares up, and each round calms down less.
 fn Story.fume(edit self) {
   @printmaker.temper.visit(@now, 900, [1, 1, 0.15 + 0.15 * F64(@round())])
 }
 
-fn Story.shed_feathers(edit self, count: Int) {
-  from = @duck.ground.at(@now) - point(0, 60)
+fn Story.shed_feathers(edit self, time: Int, count: Int) {
+  from = @duck.ground.at(time) - point(0, 60)
   for _ in 0..count {
-    var feather = Flying(:feather, from, @now)
+    var feather = Flying(:feather, from, time)
     burst = from + polar(between(edit @rng, 50, 95), between(edit @rng, 190, 350))
-    feather.at.move(@now, 200, burst, :slowing)
-    feather.at.x.shake(@now + 200, 1000, 330, [burst.x - 20, burst.x + 20], burst.x)
-    feather.at.y.move(@now + 200, 1000, burst.y + 110, :steady)
-    feather.spin.shake(@now, 1200, 300, [40, -30])
-    feather.vanish(@now + 1200)
+    feather.at.move(time, 200, burst, :slowing)
+    feather.at.x.shake(time + 200, 1000, 330, [burst.x - 20, burst.x + 20], burst.x)
+    feather.at.y.move(time + 200, 1000, burst.y + 110, :steady)
+    feather.spin.shake(time, 1200, 300, [40, -30])
+    feather.vanish(time + 1200)
     @scraps.push(feather)
   }
 }
@@ -87,7 +92,7 @@ fn Story.sit_for_portrait(edit self, spot: Point) {
   @duck.head.move(@now + 600, 400, point(-7, -8))
   @reach(1400, spot + point(105, -105))
   @wind_up()
-  @shed_feathers(2)
+  @shed_feathers(@now, 2)
   @camera.pull_back(@now + 300, 900)
   @miss(figures.portrait().moved(spot), 620)
 }
@@ -103,7 +108,7 @@ fn Story.stretch_wing(edit self, spot: Point) {
   @reach(520, spot + point(10, -130))
   @wind_up()
   @duck.wings.move(@now - 320, 100, 95)
-  @shed_feathers(5)
+  @shed_feathers(@now, 5)
   @miss(figures.wing().moved(spot), 520)
 }
 
@@ -131,5 +136,6 @@ fn Story.perform(edit self, act: Act) {
 }
 
 fn Story.perform_gags(edit self) {
-  for act in @acts.filter(act => act.round == @round()) { @perform(act) }
+  if @duck.stance.at(@now) is :flattened { @peel_off() }
+  for act in @cast.acts.filter(act => act.round == @round()) { @perform(act) }
 }

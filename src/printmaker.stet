@@ -23,6 +23,7 @@ pub data Printmaker {
   wrist: Motion = Motion(resting_wrist),
   tool: Cues<Tool> = Cues(:gouge),
   ink: Cues<Int> = Cues(0),  // which round's ink is on the roller
+  sink: Track = Track(0),    // how far the head is pushed down
   temper: Track = Track(0),  // from -1 for delight to 1 for fury
 }
 
@@ -68,6 +69,7 @@ pub fn Printmaker.draw_body(self, reel: Reel, beret: Str) -> Text {
   flush = reel.smooth("opacity", @temper.keys, time => number(max(@temper.at(time), 0) * 0.55, 2))
   mouth =
     reel.smooth("d", @temper.keys, time => "M-15 54Q0 {number(56 - 14 * @temper.at(time))} 15 54")
+  sunk = reel.transform("translate", @sink.keys, time => "0 {number(@sink.at(time))}")
   portrait = """
     <circle cx='-68' cy='4' r='14' fill='{skin}'/><circle cx='68' cy='4' r='14' fill='{skin}'/>
     <ellipse rx='68' ry='72' fill='{skin}'/>
@@ -84,7 +86,7 @@ pub fn Printmaker.draw_body(self, reel: Reel, beret: Str) -> Text {
     """
       <path d='M-150 90Q-146 34-70 30H70Q146 34 150 90Z' fill='{sleeve}'/>
       <path d='M-118 46H118M-138 66H138' stroke='{stripe}' stroke-width='9'/>
-      {portrait}
+      {sunk.around(portrait)}
       """,
   )
 }

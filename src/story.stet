@@ -1,10 +1,10 @@
 // Stages one printing, from the fresh block to the finished sign. It's written in the order that
 // things happen: each action plans its movements from `now`, and moves `now` on.
-part carving, footing, gags, printing
+part carving, fates, footing, gags, printing
 
 import random { Rng }
 import ./block { Block, Cut, face }
-import ./casting { Act }
+import ./casting { Act, Cast }
 import ./design { Design, between }
 import ./duck { Duck, Face, Stance }
 import ./effects { Balloon, Camera, Flying }
@@ -14,13 +14,14 @@ import ./lino { Coat }
 import ./printmaker { Printmaker, Tool }
 import ./shape { Shape, rectangle }
 import ./sheet { Sheet }
+import ./sign
 import ./trace
 import ./track { Ease, Motion, Track }
 import ./workshop
 
 pub type Story {
   pub readonly design: Design,
-  pub readonly acts: List<Act>,
+  pub readonly cast: Cast,
   pub readonly duck: Duck,
   pub readonly block: Block = Block(),
   pub readonly printmaker: Printmaker = Printmaker {},
@@ -38,19 +39,14 @@ pub fn Story.length(self) -> Int { @now }
 
 fn milliseconds(time: F64) -> Int { time.round().to_int() else panic("a time is finite") }
 
-fn Story.print(edit self) {
-  @roll()
-  @press()
-}
-
 pub fn stage(name: Str, seed: u64) -> Story {
   var rng = random.new(seed)
   plan = design.design(name, edit rng)
-  acts = casting.cast(edit rng)
-  home = acts[0].spot
+  cast = casting.cast(edit rng)
+  home = cast.acts[0].spot
   var story = Story {
     design: plan,
-    acts,
+    cast,
     duck: Duck { ground: Motion(home), facing: Track(1) },
     rng,
     now: 200,

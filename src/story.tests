@@ -100,7 +100,7 @@ fn share_with_inks(story: Story, mark: Shape, inks: Int) -> Int {
 }
 
 fn spot_of(story: Story, gag: casting.Gag) -> Point {
-  (story.acts.first_where(act => act.gag == gag) else panic("every chase has this gag")).spot
+  (story.cast.acts.first_where(act => act.gag == gag) else panic("every chase has this gag")).spot
 }
 
 test "the sign has a white duck, a yellow wing and three orange feet" (shop: Shop, seed: u64) {
@@ -110,4 +110,17 @@ test "the sign has a white duck, a yellow wing and three orange feet" (shop: Sho
 
   feet = figures.footsteps(spot_of(story, :feet))
   expect feet.map(((_, foot)) => share_with_inks(story, foot, 2)) == [100, 100, 100]
+}
+
+test "the roller flattens the duck once, and never passes through it" (shop: Shop, seed: u64) {
+  story = stage(shop.title, seed)
+  bird = story.duck
+  expect bird.stance.changes.count(change => change.1 is :flattened) == 1
+  for time in 0..story.renewed_at by 15 {
+    is_standing = bird.stance.at(time) is :on_lino and bird.lift.at(time) == 0
+    roller = story.printmaker.tip(time)
+    if is_standing and story.printmaker.tool.at(time) is :roller and roller.y == face.center().y {
+      expect (roller.x - bird.ground.x.at(time)).abs() > 20
+    }
+  }
 }

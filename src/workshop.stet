@@ -1,7 +1,7 @@
 // The room. It shares the block's coordinates, with the block on an easel and the print beside it.
 import ./block { face }
 import ./design { Palette }
-import ./geometry { Rect, point }
+import ./geometry { Point, Rect, point }
 import ./svg { group, number, rect }
 
 pub const view = Rect { left: -440, top: -280, right: 1240, bottom: 665 }
@@ -22,9 +22,12 @@ pub fn wall(palette: Palette) -> Text {
     """
 }
 
-fn ink_tin(x: F64, color: Str) -> Text {
+// The middle of the ink in a round's tin.
+pub fn tin(round: Int) -> Point { point(670 + 96 * F64(round), bench_y - 36) }
+
+fn ink_tin(top: Point, color: Str) -> Text {
   group(
-    "transform='translate({number(x)} {number(bench_y + 22)})' {outlined}",
+    "transform='translate({svg.pair(top + point(0, 58))})' {outlined}",
     """
       <path d='M-36-58V-6Q0 8 36-6V-58Z' fill='#d9dce0'/>
       <path d='M-36-42Q0-28 36-42V-18Q0-4-36-18Z' fill='{color}'/>
@@ -36,7 +39,7 @@ fn ink_tin(x: F64, color: Str) -> Text {
 
 pub fn furniture(palette: Palette) -> Text {
   bench = Rect { ..view.grown(40), top: bench_y }
-  tins = List.filled_by(design.rounds, round => ink_tin(670 + 96 * F64(round), palette.ink(round)))
+  tins = List.filled_by(design.rounds, round => ink_tin(tin(round), palette.ink(round)))
   """
     {rect(bench, "fill='#b97f4b' {outlined}")}
     <path d='M-430 640h260m90 14h330m160-22h150m380 22h280m-130-30h110' stroke='#96603a' stroke-width='3'/>
