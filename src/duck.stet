@@ -15,6 +15,7 @@ pub type Face = calm | shut | alarmed | smug | dizzy | happy
 pub type Stance =
   | on_lino    // or in the air above it, if it has any lift
   | elsewhere  // on something that isn't the block
+  | hiding     // behind the letters
   | flattened
   | under_paper
   | unseen
@@ -186,5 +187,11 @@ pub fn Duck.draw(self, reel: Reel, palette: Palette) -> Text {
   shadow = "<ellipse rx='26' ry='6' fill='{line_color}' opacity='.2'/>"
   placed =
     reel.moved(@ground, reel.shown_if(@stance, stance => stance is :on_lino, shadow) + lifted)
-  reel.shown_if(@stance, stance => stance is :on_lino | :elsewhere, placed)
+  mask = reel.stepped("mask", @stance, stance => if stance is :hiding {
+    "url(#behind-name)"
+  } else {
+    "none"
+  })
+
+  reel.shown_if(@stance, stance => stance is :on_lino | :elsewhere | :hiding, mask.around(placed))
 }

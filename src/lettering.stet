@@ -9,7 +9,7 @@ pub const smallest_capital = 28.0
 const largest_capital = 165.0
 
 // Letters can be squeezed or stretched sideways to fill a line.
-const narrowest = 0.72
+const narrowest = 0.8
 const widest = 1.12
 
 // These are in the font's units.

@@ -10,7 +10,7 @@ fn read_back(name: Str) -> Text {
 test read_back {
   "Bo"                        => "BO"
   "  Rosa’s \t Bakery "       => "ROSA’S/BAKERY"
-  "Cafe\u{301} Straße"        => "CAFÉSTRASSE"
+  "Cafe\u{301} Straße"        => "CAFÉ/STRASSE"
   "Stratford-upon-Avon Boats" => "STRATFORD-/UPON-AVONBOATS"
 }
 

@@ -14,16 +14,15 @@ import ./workshop { outlined }
 // One rolling of ink, which covers the lino to the right of `edge`.
 pub data Coat { edge: Track, wetness: Track }
 
-// The face of a fresh block, with the name penciled on it backward.
+// Defines the face of a fresh block, with the name penciled on it backward, and a mask for what
+// goes behind the letters.
 pub fn definitions(plan: Design) -> Text {
   name = svg.outline_data(trace.outline(plan.name.shape()))
-  group(
-    "id='fresh'",
+  """
+    <g id='fresh'>{rect(face, "fill='#858a8c'")}
+    <g fill='#6c7178' stroke='#565962' stroke-width='1.5'><path id='name' d='{name}'/></g></g>
+    <mask id='behind-name'>{rect(face, "fill='#fff'")}<use href='#name' stroke='#000' stroke-width='5'/></mask>
     """
-      {rect(face, "fill='#858a8c'")}
-      <path d='{name}' fill='#6c7178' stroke='#565962' stroke-width='1.5'/>
-      """,
-  )
 }
 
 pub fn edge() -> Text {

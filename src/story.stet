@@ -1,6 +1,6 @@
 // Stages one printing, from the fresh block to the finished sign. It's written in the order that
 // things happen: each action plans its movements from `now`, and moves `now` on.
-part carving, fates, footing, gags, printing
+part carving, fates, footing, gags, hiding, printing
 
 import random { Rng }
 import ./block { Block, Cut, face }
@@ -9,10 +9,11 @@ import ./design { Design, between }
 import ./duck { Duck, Face, Stance }
 import ./effects { Balloon, Camera, Flying }
 import ./figures
+import ./font { Glyph }
 import ./geometry { Outline, Point, Rect, point, polar }
 import ./lino { Coat }
 import ./printmaker { Printmaker, Tool }
-import ./shape { Shape, rectangle }
+import ./shape { Shape, oval, rectangle, union }
 import ./sheet { Sheet }
 import ./sign
 import ./trace
@@ -60,6 +61,7 @@ pub fn stage(name: Str, seed: u64) -> Story {
 
   story.perform_gags()
   story.clear(plan.field, 4)
+  story.hide_among_letters()
   story.print()
 
   story.perform_gags()

@@ -1,5 +1,3 @@
-import ./font
-
 table Shop | title: Str {
   bakery   | "Rosa's Bakery"
   thin     | "I"
@@ -123,4 +121,11 @@ test "the roller flattens the duck once, and never passes through it" (shop: Sho
       expect (roller.x - bird.ground.x.at(time)).abs() > 20
     }
   }
+}
+
+test "one letter has a bite out of it" (shop: Shop, seed: u64) {
+  story = stage(shop.title, seed)
+  bitten = story.design.name.glyphs().filter(glyph => share_with_inks(story, glyph.shape(), 1) > 0)
+  expect bitten.size == 1 and share_with_inks(story, bitten[0].shape(), 1) <= 20
+  expect story.duck.stance.changes.any(change => change.1 is :hiding)
 }
