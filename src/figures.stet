@@ -106,3 +106,35 @@ pub fn splat() -> Shape {
 
   union(parts + [sliver(point(0, -34), point(0, -8), 6)]).minus(union(eyes))
 }
+
+// An egg that's about to hatch.
+pub fn egg() -> Shape {
+  shell = curve(36, part => {
+    around = polar(1, part * 360)
+    point(around.x * (35 + 6 * around.y), around.y * 46 - 52)
+  })
+
+  crack = List.filled_by(
+    8,
+    number => point(-42 + 12 * F64(number), if number % 2 == 0 { -64.0 } else { -50.0 }),
+  )
+  speckles =
+    [point(-12, -28), point(8, -20), point(18, -34), point(-8, -80)].map(at => disc(at, 2.6))
+  wobbles = [-1.0, 1.0].flat_map(side => List.filled_by(2, number => {
+    x = side * (46 + 12 * F64(number))
+    sliver(point(x - side * 6, -84 + 8 * F64(number)), point(x + side * 2, -38), 2.2, side * -9)
+  }))
+
+  polygon(shell).minus(union(speckles).plus(stroke(crack, _ => 2))).plus(union(wobbles))
+}
+
+pub fn star(center: Point, radius: F64, degrees: F64) -> Shape {
+  polygon(List.filled_by(10, number => {
+    center + polar(if number % 2 == 0 { radius } else { radius * 0.45 }, degrees + 36 * F64(number))
+  }))
+}
+
+// A point on a spiral, which winds outward as `part` goes from 0 to 1.
+pub fn spiral(part: F64) -> Point {
+  point(0, -57) + polar(3 + 53 * part, part * 1080).times(point(1.25, 0.95))
+}

@@ -127,15 +127,177 @@ fn Story.dance(edit self, spot: Point) {
   @gloat()
 }
 
-fn Story.perform(edit self, act: Act) {
-  match act.gag {
-    :portrait => @sit_for_portrait(act.spot)
-    :wing => @stretch_wing(act.spot)
-    :feet => @dance(act.spot)
+// The duck ducks one swipe, jumps the next, and doesn't wait for the third.
+fn Story.duck_swipes(edit self, spot: Point) {
+  @stalk(spot, point(120, -120))
+  @wind_up()
+  for number, y in [-96.0, -22.0, -59.0] {
+    (from, to) = (spot + point(72, y - 12), spot + point(-72, y + 8))
+    slash = along(sliver(from, to, 7.5, 14), [from, to], 44)
+    match number {
+      0 => {
+        @duck.face.set(@now, :shut)
+        @duck.head.move(@now, 90, point(22, 40))
+        @duck.squash(@now, 90, [0.6])
+        @reach(100, from, :speeding)
+        @carve(slash, 130)
+        @shed_feathers(@now - 60, 1)
+        @duck.face.set(@now + 300, :smug)
+        @duck.head.move(@now + 280, 200, point(0, 0), :overshoot)
+        @duck.squash(@now + 280, 200, [1.1, 1])
+      }
+      1 => {
+        @duck.hop(@now - 40, 480, spot)
+        @duck.lift.move(@now - 40, 200, 100, :slowing)
+        @duck.lift.move(@now + 160, 280, 0, :speeding)
+        @reach(100, from, :speeding)
+        @carve(slash, 130)
+      }
+      else => @strike(slash, 130, @sidelines(slash))
+    }
+
+    @reach(160, to + point(-50, -10), :slowing)
+    if number < 2 { @reach(380, spot + point(150, -70)) }
   }
+
+  @gloat()
+}
+
+// A tap from behind gives the duck such a fright that it lays an egg, which gets cut in its place.
+fn Story.lay_egg(edit self, spot: Point) {
+  @stalk(spot, point(150, -130))
+  @duck.facing.jump(@now - 200, -1)
+  @duck.face.set(@now - 200, :happy)
+  @reach(260, spot + point(78, -92))
+  for tap in [62.0, 78.0, 62.0, 90.0] { @reach(80, spot + point(tap, -14 - tap)) }
+  @duck.startle(@now - 80)
+  @duck.squash(@now, 300, [0.7, 0.62, 0.7])
+  @now += 300
+
+  stroke = scribble(figures.egg().moved(spot), 34)
+  var egg = Flying(:egg, spot - point(0, 26), @now)
+  egg.spin.shake(@now, 700, 140, [16, -16])
+  @duck.hop(@now, 520, @sidelines(stroke))
+  @say("?", 650)
+  @reach(520, spot + point(50, -110))
+  @reach(120, stroke.route[0], :speeding)
+  egg.toss(@now + 100, 800, 120, point(spot.x + 120, 720))
+  egg.vanish(@now + 900)
+  @scraps.push(egg)
+  @carve(stroke, 460)
+  @gloat()
+}
+
+// The duck weaves its neck between three jabs, each of which leaves a star.
+fn Story.weave(edit self, spot: Point) {
+  @stalk(spot, point(120, -140))
+  @duck.facing.jump(@now - 100, 1)
+  @wind_up()
+  jabs: List<(Point, F64, Point)> = [
+    (point(44, -86), 30, point(-66, 4)),
+    (point(-44, -84), 27, point(34, 36)),
+    (point(0, -38), 35, point(0, 0)),
+  ]
+
+  for number, (at, radius, dodge) in jabs {
+    stroke = scribble(figures.star(spot + at, radius, between(edit @rng, 0, 72)), 36)
+    @duck.head.move(@now, 110, dodge, :overshoot)
+    if number == 2 {
+      @strike(stroke, 200, @sidelines(stroke))
+    } else {
+      @reach(100, stroke.route[0], :speeding)
+      @carve(stroke, 170)
+      @reach(260, spot + at + point(60, -90), :slowing)
+    }
+  }
+
+  @gloat()
+}
+
+// The gouge chases the duck round and round, until the duck is too giddy to stand up straight.
+fn Story.run_in_circles(edit self, spot: Point) {
+  route = geometry.curve(60, part => spot + figures.spiral(part))
+  groove = along(shape.stroke(route, part => 2 + 4.6 * part * (1 - part.powi(12))), route, 20)
+  @stalk(spot)
+  @wind_up()
+  @duck.lift.move(@now, 100, 16)
+  @reach(120, route[0], :speeding)
+
+  start = @now
+  @carve(groove, 1300)
+  for time in start - 60..@now - 50 by 50 {
+    ahead = (@printmaker.tip(time + 50) - route[0]).normalize_or_zero().perpendicular()
+    next = route[0] + point(0, 50) + ahead.times(point(105, 70))
+    @duck.turn_to(time, next.x)
+    @duck.ground.move(time, 50, next, :steady)
+  }
+
+  @duck.run(start, @now - start)
+  @duck.flap(start, @now - start)
+  @duck.hop(@now, 380, @sidelines(groove))
+  @duck.face.set(@now, :dizzy)
+  @duck.tilt.shake(@now + 380, 640, 160, [-18, 18])
+  @fume()
+  @reach(300, spot + point(150, -150))
+  @now += 720
+}
+
+// The duck answers back. It speaks backward, like all else on the block, so its word prints well.
+fn Story.talk_back(edit self, spot: Point) {
+  side = if spot.x < 0 { 1.0 } else { -1.0 }
+  mouth = spot + point(side * 66, -12)
+  word = design.pick(edit @rng, ["quack", "nope!", "ha ha", "wak!"])
+  (words, bubble) = effects.speech(word, 25, point(side * 66, -52))
+
+  @stalk(@footing(mouth + point(side * 62, 40)), point(side * -20, -190))
+  @duck.turn_to(@now - 100, spot.x)
+  @duck.tilt.pulse(@now, 700, 12)
+  @duck.gape.shake(@now, 640, 110, [42, 8])
+  start = @now
+  @now += 600
+  @fume()
+  @reach(260, spot + point(70, -150))
+
+  stroke = scribble(bubble.minus(words).mirrored().moved(mouth), 36)
+  @balloons.push(Balloon {
+    words: words.mirrored(),
+    bubble: bubble.mirrored(),
+    mouth,
+    start,
+    end: @now + 160,
+  })
+
+  @duck.startle(@now)
+  @strike(stroke, 520, @sidelines(stroke))
+  @gloat()
+}
+
+// The printmaker goes to scoop up the flattened duck, which peels itself off just in time.
+fn Story.scoop_splat(edit self, spot: Point) {
+  @printmaker.temper.move(@now, 200, -1)
+  @say("aha!", 800)
+  @reach(600, spot + point(95, -130))
+  @reinflate(@now - 300)
+  @reach(340, spot + point(125, -175))
+  @miss(figures.splat().moved(spot), 560)
+  @shake_dry(@now - 100)
+  @now += 280
 }
 
 fn Story.perform_gags(edit self) {
-  if @duck.stance.at(@now) is :flattened { @peel_off() }
-  for act in @cast.acts.filter(act => act.round == @round()) { @perform(act) }
+  acts = @cast.acts.filter(act => act.round == @round())
+  if @duck.stance.at(@now) is :flattened and acts[0].gag is not :splat { @peel_off() }
+  for Act { gag, spot, .. } in acts {
+    match gag {
+      :portrait => @sit_for_portrait(spot)
+      :wing => @stretch_wing(spot)
+      :feet => @dance(spot)
+      :swipes => @duck_swipes(spot)
+      :egg => @lay_egg(spot)
+      :stars => @weave(spot)
+      :spiral => @run_in_circles(spot)
+      :quack => @talk_back(spot)
+      :splat => @scoop_splat(spot)
+    }
+  }
 }

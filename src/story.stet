@@ -13,7 +13,7 @@ import ./font { Glyph }
 import ./geometry { Outline, Point, Rect, point, polar }
 import ./lino { Coat }
 import ./printmaker { Printmaker, Tool }
-import ./shape { Shape, oval, rectangle, union }
+import ./shape { Shape, oval, rectangle, sliver, union }
 import ./sheet { Sheet }
 import ./sign
 import ./trace
@@ -76,6 +76,7 @@ pub fn stage(name: Str, seed: u64) -> Story {
   story.renew()
   story.go(home)
   story.duck.facing.jump(story.now, 1)
+  story.duck.face.set(story.now, :calm)
   story.now += 500
   story
 }

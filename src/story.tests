@@ -129,3 +129,16 @@ test "one letter has a bite out of it" (shop: Shop, seed: u64) {
   expect bitten.size == 1 and share_with_inks(story, bitten[0].shape(), 1) <= 20
   expect story.duck.stance.changes.any(change => change.1 is :hiding)
 }
+
+test "each gag leaves its mark in the ink that came before it" (shop: Shop, seed: u64) {
+  story = stage(shop.title, seed)
+  for act in story.cast.acts {
+    var inks = List<Int>()
+    for x in -60..60 by 4 {
+      for y in -100..-10 by 4 { inks.push(inks_at(story, act.spot + point(F64(x), F64(y)))) }
+    }
+
+    expect inks.count(count => count == act.round) * 100 >= inks.size * 20
+    expect inks.count(count => count > act.round) * 100 >= inks.size * 10
+  }
+}
