@@ -14,7 +14,7 @@ fn draw(name: Str, story: Story, reel: Reel) -> Text {
     workshop.furniture(palette),
     lino.draw(reel, story.block, story.coats, palette, story.renewed_at),
     svg.group("id='flattened'", story.duck.draw_flattened(reel, palette)),
-    story.sheet.draw(reel, palette),
+    story.sheet.draw(reel, palette, svg.group("id='guest'", story.guest.draw(reel, palette))),
     story.duck.draw_lump(reel),
     story.printmaker.draw_arm(reel, palette),
     svg.group("id='duck'", story.duck.draw(reel, palette)),
@@ -22,12 +22,13 @@ fn draw(name: Str, story: Story, reel: Reel) -> Text {
     svg.group("id='balloons'", story.balloons.map(balloon => balloon.draw(reel)).join("")),
   ]
 
-  definitions = "<defs>{sign.definitions(story.block)}{lino.definitions(story.design)}</defs>\n"
+  definitions =
+    "<defs>{sign.definitions(story.block)}{lino.definitions(story.design, story.home())}</defs>\n"
   svg.document(name, workshop.view, definitions + story.camera.film(reel, layers.join("")))
 }
 
 pub fn moving(name: Str, story: Story) -> Text {
-  draw(name, story, Reel { length: story.length(), poster: story.renewed_at - 1, is_still: false })
+  draw(name, story, Reel { length: story.length(), poster: story.poster, is_still: false })
 }
 
 // One frame. A time past the end of the loop is in a later time around.

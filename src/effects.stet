@@ -39,7 +39,7 @@ pub type Scrap = curl | feather | egg | drop(color: Text)
 
 fn Scrap.drawing(self) -> Text {
   match self {
-    :curl => "<path d='M-13 6Q-14-12 2-11Q14-8 9 3Q4 9-2 3Q4 2 3-3Q-5-8-5 8Z' fill='#858a8c'/>"
+    :curl => "<path d='M-13 6Q-14-12 2-11Q14-8 9 3Q4 9-2 3Q4 2 3-3Q-5-8-5 8Z' fill='#767d81'/>"
     :feather => "<path d='M-17 5Q-6-13 17-6Q8 11-17 5ZM-22 8 6-3' fill='#fffdf7'/>"
     :egg => "<path d='M0-30Q22-28 24 6Q23 27 0 27Q-23 27-24 6Q-22-28 0-30Z' fill='#fffdf7' stroke-width='3.5'/>"
     :drop(color) => "<path d='M0-12Q15 8 0 9Q-15 8 0-12Z' fill='{color}'/>"

@@ -3,7 +3,8 @@
 import random
 import ./block { Block, Cut, face }
 import ./design { Design, Palette, between }
-import ./geometry { Rect, point }
+import ./figures
+import ./geometry { Point, Rect, point }
 import ./reel { Reel }
 import ./sign
 import ./svg { group, number, pair, rect }
@@ -14,19 +15,20 @@ import ./workshop { outlined }
 // One rolling of ink, which covers the lino to the right of `edge`.
 pub data Coat { edge: Track, wetness: Track }
 
-// Defines the face of a fresh block, with the name penciled on it backward, and a mask for what
+// Defines the face of a fresh block, with the name and the duck penciled on it, and a mask for what
 // goes behind the letters.
-pub fn definitions(plan: Design) -> Text {
+pub fn definitions(plan: Design, home: Point) -> Text {
+  duck = svg.outline_data(trace.outline(figures.portrait().moved(home).grown(-1.5)))
   name = svg.outline_data(trace.outline(plan.name.shape()))
   """
-    <g id='fresh'>{rect(face, "fill='#858a8c'")}
-    <g fill='#6c7178' stroke='#565962' stroke-width='1.5'><path id='name' d='{name}'/></g></g>
+    <g id='fresh'>{rect(face, "fill='#767d81'")}
+    <g fill='#5c626b' stroke='#464a54' stroke-width='1.5'><path id='name' d='{name}'/><path d='{duck}'/></g></g>
     <mask id='behind-name'>{rect(face, "fill='#fff'")}<use href='#name' stroke='#000' stroke-width='5'/></mask>
     """
 }
 
 pub fn edge() -> Text {
-  rect(Rect { ..face.grown(1), bottom: face.bottom + 11 }, "rx='2' fill='#55565c' {outlined}")
+  rect(Rect { ..face.grown(1), bottom: face.bottom + 11 }, "rx='2' fill='#44454c' {outlined}")
 }
 
 // The furrows at the bottom of the cuts, which are too low to take ink.

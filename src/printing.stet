@@ -88,19 +88,3 @@ fn Story.print(edit self) {
   @printmaker.wrist.move(@now, 320, printmaker.resting_wrist, :slowing)
   @now = max(@now + 320, @duck.lands_at())
 }
-
-// Starts again with a fresh block and a blank sheet.
-fn Story.renew(edit self) {
-  @renewed_at = @now
-  for edit ink in @sheet.inks { ink.jump(@now, 0) }
-  for edit coat in @coats {
-    coat.edge.jump(@now, roller_start.x)
-    coat.wetness.jump(@now, 1)
-  }
-
-  @printmaker.ink.set(@now, 0)
-  @printmaker.temper.move(@now, 300, 0)
-  for edit scrap in @scraps {
-    if scrap.is_shown.at(@now) { scrap.vanish(@now) }
-  }
-}

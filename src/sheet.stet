@@ -2,10 +2,11 @@
 // to lie face down on the block, which is what mirrors each impression.
 import ./design { Palette }
 import ./geometry { Point, point }
+import ./lino
 import ./reel { Reel }
 import ./sign { paper }
 import ./svg { number, rect }
-import ./track { Motion, Track }
+import ./track { Cues, Ease, Motion, Track }
 import ./workshop { hook, outlined }
 
 // Where it's held, and where it hangs from, in its own coordinates.
@@ -19,12 +20,20 @@ pub data Sheet {
   flip: Track = Track(1),  // 1 when it's facing us, and -1 when it's face down
   bow: Track = Track(0),   // how far its leading edge lifts as it turns, in degrees
   swing: Track = Track(0),
+  is_block: Cues<Bool> = Cues(false),  // whether its back has turned out to be lino
   inks: List<Track> = List.filled(design.rounds, Track(0)),  // how much of each has come through
 }
 
-pub fn Sheet.turn(edit self, start: Int, duration: Int, to: Point, flip: F64) {
-  @at.move(start, duration, to)
-  @flip.move(start, duration, flip)
+pub fn Sheet.turn(
+  edit self,
+  start: Int,
+  duration: Int,
+  to: Point,
+  flip: F64,
+  ease: Ease = :smooth,
+) {
+  @at.move(start, duration, to, ease)
+  @flip.move(start, duration, flip, ease)
   @bow.pulse(start, duration, -16)
 }
 
@@ -33,7 +42,8 @@ const bulldog_clip = """
   <path d='M-20-44H20L46-34V-14H-46V-34Z' fill='#c3c9d1'/>
   """
 
-pub fn Sheet.draw(self, reel: Reel, palette: Palette) -> Text {
+// `guest` is the duck, once it has jumped in.
+pub fn Sheet.draw(self, reel: Reel, palette: Palette, guest: Str) -> Text {
   var front = rect(sign.sheet, "fill='{paper}' {outlined}")
   for round, ink in @inks { front += reel.faded(ink, sign.impression(round, palette)) }
 
@@ -42,7 +52,9 @@ pub fn Sheet.draw(self, reel: Reel, palette: Palette) -> Text {
   back = veil.around(rect(sign.sheet.grown(-2), "fill='{paper}'"))
 
   shadow = svg.group("transform='translate(10 12)'", rect(sign.sheet, "opacity='.16'"))
-  flat = shadow + front + back + svg.group(outlined, bulldog_clip)
+  printed = shadow + front + guest + back + svg.group(outlined, bulldog_clip)
+  fresh = svg.group("transform='scale(-1 1)'", lino.edge() + "<use href='#fresh'/>")
+  flat = reel.shown_if(@is_block, is_block => not is_block, printed) + reel.shown(@is_block, fresh)
   bowed = reel.transform("skewY", @bow.keys, time => number(@bow.at(time))).around(flat)
   svg.group(
     "id='sheet'",

@@ -1,6 +1,6 @@
 // Stages one printing, from the fresh block to the finished sign. It's written in the order that
 // things happen: each action plans its movements from `now`, and moves `now` on.
-part carving, fates, footing, gags, hiding, printing
+part carving, fates, finale, footing, gags, hiding, printing
 
 import random { Rng }
 import ./block { Block, Cut, face }
@@ -13,17 +13,18 @@ import ./font { Glyph }
 import ./geometry { Outline, Point, Rect, point, polar }
 import ./lino { Coat }
 import ./printmaker { Printmaker, Tool }
-import ./shape { Shape, oval, rectangle, sliver, union }
+import ./shape { Shape, disc, oval, rectangle, sliver, union }
 import ./sheet { Sheet }
 import ./sign
 import ./trace
-import ./track { Ease, Motion, Track }
+import ./track { Cues, Ease, Motion, Track }
 import ./workshop
 
 pub type Story {
   pub readonly design: Design,
   pub readonly cast: Cast,
   pub readonly duck: Duck,
+  pub readonly guest: Duck,  // the duck once it's in the sign, in the sheet's coordinates
   pub readonly block: Block = Block(),
   pub readonly printmaker: Printmaker = Printmaker {},
   pub readonly coats: List<Coat> = [],
@@ -32,11 +33,15 @@ pub type Story {
   pub readonly scraps: List<Flying> = [],
   pub readonly camera: Camera = Camera {},
   pub readonly renewed_at: Int = 0,  // when the fresh block replaces the carved one
+  pub readonly poster: Int = 0,      // the moment that best stands for the whole cartoon
   now: Int = 0,
   rng: Rng,
 }
 
 pub fn Story.length(self) -> Int { @now }
+
+// Where the duck starts, and sits for its portrait.
+pub fn Story.home(self) -> Point { @cast.acts[0].spot }
 
 fn milliseconds(time: F64) -> Int { time.round().to_int() else panic("a time is finite") }
 
@@ -45,13 +50,9 @@ pub fn stage(name: Str, seed: u64) -> Story {
   plan = design.design(name, edit rng)
   cast = casting.cast(edit rng)
   home = cast.acts[0].spot
-  var story = Story {
-    design: plan,
-    cast,
-    duck: Duck { ground: Motion(home), facing: Track(1) },
-    rng,
-    now: 200,
-  }
+  duck = Duck { ground: Motion(home), facing: Track(1) }
+  guest = Duck { ground: Motion(block.mirror(home)), facing: Track(-1), stance: Cues(:unseen) }
+  var story = Story { design: plan, cast, duck, guest, rng, now: 200 }
 
   story.perform_gags()
   story.cut_keyline()
@@ -70,13 +71,12 @@ pub fn stage(name: Str, seed: u64) -> Story {
   story.print()
 
   story.clear(plan.shade, 3)
-  story.clear(plan.pond, 4)
+  story.drain_pond()
   story.print()
 
+  story.leap_into_sign()
+  story.drop_sign()
   story.renew()
-  story.go(home)
-  story.duck.facing.jump(story.now, 1)
-  story.duck.face.set(story.now, :calm)
-  story.now += 500
+  story.begin_again()
   story
 }

@@ -142,3 +142,28 @@ test "each gag leaves its mark in the ink that came before it" (shop: Shop, seed
     expect inks.count(count => count > act.round) * 100 >= inks.size * 10
   }
 }
+
+test "the duck ends up on the comma, with no other lino near, and leaps into its own portrait" (
+  shop: Shop,
+  seed: u64,
+) {
+  story = stage(shop.title, seed)
+  feet = story.duck.ground.at(story.poster)
+  expect story.duck.stance.at(story.poster) is :on_lino and story.duck.lift.at(story.poster) == 0
+  expect story.block.has_lino(feet, story.poster)
+  for degrees in 0..360 by 10 {
+    expect not story.block.has_lino(feet + polar(60, F64(degrees)), story.poster)
+  }
+
+  (arrival, _) = story.guest.stance.changes[1]
+  expect story.duck.ground.at(arrival) == story.sheet.at.at(arrival) + story.guest.spot()
+  expect block.mirror(story.guest.spot()) == spot_of(story, :portrait)
+}
+
+test "the block is renewed only under the fallen sign" (shop: Shop, seed: u64) {
+  story = stage(shop.title, seed)
+  before = story.renewed_at - 1
+  expect story.sheet.is_block.at(before) and story.sheet.flip.at(before) == -1
+  expect story.sheet.at.at(before) == point(0, 0)
+  expect story.sheet.swing.at(before) == 0 and story.sheet.bow.at(before) == 0
+}
