@@ -249,7 +249,7 @@ fn Story.talk_back(edit self, spot: Point) {
   word = design.pick(edit @rng, ["quack", "nope!", "ha ha", "wak!"])
   (words, bubble) = effects.speech(word, 25, point(side * 66, -52))
 
-  @stalk(@footing(mouth + point(side * 62, 40)), point(side * -20, -190))
+  @stalk(@footing(mouth + point(side * 70, 84)), point(side * 30, -170))
   @duck.turn_to(@now - 100, spot.x)
   @duck.tilt.pulse(@now, 700, 12)
   @duck.gape.shake(@now, 640, 110, [42, 8])

@@ -8,7 +8,7 @@ import ./workshop { line_color, outlined }
 
 // `x` and `y` say where the tool does its work, from the wrist.
 pub table Tool | x: F64 | y: F64 {
-  gouge        | -75    | 130
+  gouge        | -118   | 92
   roller       | -140   | 0
   hand         | 0      | 0
 }
@@ -16,7 +16,7 @@ pub table Tool | x: F64 | y: F64 {
 pub fn Tool.offset(self) -> Point { point(@x, @y) }
 
 pub const head = point(140, -98)
-pub const resting_wrist = point(430, -140)
+pub const resting_wrist = point(440, -170)
 const shoulder = point(256, -44)
 
 pub data Printmaker {
@@ -47,7 +47,7 @@ const stripe = "#3a4a73"
 
 fn Printmaker.eyes(self, reel: Reel) -> Text {
   pupils = reel.transform("translate", @wrist.keys(), time => {
-    pair((@wrist.at(time) + point(-75, 130) - head).normalize_or_zero() * 10)
+    pair((@wrist.at(time) + Tool.gouge.offset() - head).normalize_or_zero() * 10)
   })
 
   brows = reel.smooth("d", @temper.keys, time => {
@@ -93,7 +93,7 @@ pub fn Printmaker.draw_body(self, reel: Reel, beret: Str) -> Text {
 
 fn gouge() -> Text {
   group(
-    "transform='rotate(30)'",
+    "transform='rotate(52)'",
     """
       <path d='M-5 50V104L-11 118V140Q0 160 11 140V118L5 104V50Z' fill='#dfe6ec'/>
       <path d='M0 116V144' stroke='#8794a3' stroke-width='6'/>
@@ -121,7 +121,7 @@ fn Printmaker.roller(self, reel: Reel, palette: Palette) -> Text {
 
 fn fist() -> Text {
   group(
-    "transform='rotate(30)' fill='{skin}'",
+    "transform='rotate(52)' fill='{skin}'",
     """
       <path d='M-24-22Q0-36 26-24Q42 0 28 28Q0 38-24 28Q-36 24-28 12Q-38 4-29-5Q-36-16-24-22Z'/>
       <path d='M-28 12H-8M-29-5H-8'/>
