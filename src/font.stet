@@ -79,13 +79,13 @@ table plain(character: Char) -> Char {
 }
 
 // The glyph for one capital, digit or mark, with its accents.
-fn glyph(grapheme: Str, style: Style) -> Glyph {
+fn glyph(grapheme: Str, style: Style) -> Glyph? {
   characters = unicode.nfd(grapheme).char_list()
-  body = drawn("{plain(characters[0])}", style) else fail NoGlyph { text: grapheme }
+  body = try drawn("{plain(characters[0])}", style)
 
   var strokes = body.strokes, stacked = 0.0
   for accent in characters[1..] {
-    mark = drawn("U+{Int(accent).hex(4).upper_ascii()}", style) else fail NoGlyph { text: grapheme }
+    mark = try drawn("U+{Int(accent).hex(4).upper_ascii()}", style)
 
     // A second accent above the letter goes on top of the first.
     is_above = mark.bounds().top < 0
@@ -101,11 +101,17 @@ fn glyph(grapheme: Str, style: Style) -> Glyph {
   Glyph { text: unicode.nfc(grapheme), strokes }
 }
 
-// The glyphs for a word, in capitals.
+// The glyphs for a word, in capitals. One character may need several, as "ß" does.
 pub fn glyphs(word: Str, style: Style) -> List<Glyph> {
-  capitals = unicode.upper(unicode.nfkc(word))
   var found = List<Glyph>()
-  for grapheme in unicode.graphemes(capitals) { found.push(glyph(grapheme, style)) }
+  for typed in unicode.graphemes(word) {
+    // NFKC would make an accent of "´", which people type for an apostrophe.
+    capitals = unicode.upper(unicode.nfkc(typed.replace("´", "'")))
+    for grapheme in unicode.graphemes(capitals) {
+      found.push(glyph(grapheme, style) else fail NoGlyph { text: typed })
+    }
+  }
+
   found
 }
 

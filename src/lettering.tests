@@ -14,6 +14,8 @@ test read_back {
   "Stratford-upon-Avon Boats" => "STRATFORD-/UPON-AVONBOATS"
 }
 
+expect read_back("Jo´s") == "JO'S"
+expect read_back("9½") fails NoGlyph { text: "½" }
 expect read_back("") fails Unreadable.no_letters
 expect read_back(" ?! ") fails Unreadable.no_letters
 expect read_back("Duck 鴨") fails NoGlyph { text: "鴨" }
