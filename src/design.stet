@@ -154,8 +154,8 @@ fn extruded(letters: Shape, depth: F64) -> Shape {
 fn gleams(name: Lettering) -> Shape {
   if name.glyphs().all(glyph => glyph.nibs().all(nib => nib.radius.x < 10.5)) { return union([]) }
 
-  core = name.shape().grown(name.size * -0.04)
-  core.minus(core.moved(point(-1, 1) * (name.size * 0.026)))
+  core = name.shape().grown(name.size * -0.032)
+  core.minus(core.moved(point(-1, 1) * (name.size * 0.022)))
 }
 
 pub fn design(name: Str, edit rng: Rng) -> Design {

@@ -15,8 +15,10 @@ fn bite(letter: Glyph) -> Shape {
 
   center = corner.at + point(-1.1, -1.2).times(pen)
   teeth = [-33.0, 7.0, 47.0, 87.0, 127.0].map(angle => center + polar(1.6, angle).times(pen))
+  accents = letter.strokes.filter(stroke => stroke.all(nib => nib.at.y < top))
   union(teeth.map(tooth => oval(tooth, pen.x * 0.66, pen.y * 0.66)))
     .plus(oval(center, pen.x * 1.6, pen.y * 1.6))
+    .minus(Glyph { text: "", strokes: accents }.shape().grown(2))
 }
 
 // Three letters to hide behind, from the highest line that has any. A short name repeats some. The

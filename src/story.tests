@@ -53,16 +53,26 @@ test "the gouge is at each cut while it's made" (shop: Shop, seed: u64) {
   }
 }
 
-test "the name is readable on the finished sign" (shop: Shop, seed: u64) {
-  story = stage(shop.title, seed)
+fn expect_readable(name: Str, seed: u64) {
+  story = stage(name, seed)
   glyphs = story.design.name.glyphs()
   expect glyphs.map(glyph => glyph.text).join("")
-    == font.glyphs(shop.title.replace(" ", ""), font.Style {}).map(glyph => glyph.text).join("")
+    == font.glyphs(name.replace(" ", ""), font.Style {}).map(glyph => glyph.text).join("")
 
   // Nearly all of each letter's skeleton is in the dark ink.
   for glyph in glyphs {
-    nibs = glyph.nibs()
-    expect nibs.count(nib => inks_at(story, nib.at) == 4) * 100 >= nibs.size * 80
+    var whole = 0.0, dark = 0.0
+    for stroke in glyph.strokes {
+      for at in 1..stroke.size {
+        (from, to) = (stroke[at - 1].at, stroke[at].at)
+        darkened =
+          [0.125, 0.375, 0.625, 0.875].count(part => inks_at(story, from.mix(to, part)) == 4)
+        whole += (to - from).length()
+        dark += (to - from).length() * F64(darkened) / 4
+      }
+    }
+
+    expect dark >= whole * 0.8
   }
 
   // Nothing else near the name is, so the letters stand out. On the sign they read left to right.
@@ -72,6 +82,16 @@ test "the name is readable on the finished sign" (shop: Shop, seed: u64) {
   for line in story.design.name.lines {
     expect line.map(glyph => block.mirror(glyph.bounds().center()).x).is_sorted()
   }
+}
+
+test "the name is readable on the finished sign" (shop: Shop, seed: u64) {
+  expect_readable(shop.title, seed)
+}
+
+// With this seed's slanted serifs, the gleam and the bite once left too little of an "I".
+test "every letter and digit survives being the one that's bitten" {
+  letters = "ABCDEFGHIJKLMNOPQRSTUVWXYZ0123456789ÉÎ".char_list()
+  expect_readable("{letters[each(0..letters.size)]}", 66400605)
 }
 
 test "the duck never stands on lino that isn't there" (shop: Shop, seed: u64) {
