@@ -15,7 +15,7 @@ fn draw(name: Str, story: Story, reel: Reel) -> Text {
     lino.draw(reel, story.block, story.coats, palette, story.renewed_at),
     svg.group("id='flattened'", story.duck.draw_flattened(reel, palette)),
     story.sheet.draw(reel, palette, svg.group("id='guest'", story.guest.draw(reel, palette))),
-    story.duck.draw_lump(reel),
+    svg.group("id='lump'", story.duck.draw_lump(reel)),
     story.printmaker.draw_arm(reel, palette),
     svg.group("id='duck'", story.duck.draw(reel, palette)),
     svg.group("id='scraps'", story.scraps.map(scrap => scrap.draw(reel)).join("")),

@@ -90,6 +90,8 @@ pub fn Camera.pull_back(edit self, start: Int, duration: Int) {
 }
 
 pub fn Camera.film(self, reel: Reel, scene: Str) -> Text {
-  "<clipPath id='view'>{svg.rect(view, "")}</clipPath>"
-    + group("clip-path='url(#view)'", reel.moved(@shift, reel.scaled(@zoom, @zoom, scene)))
+  "<clipPath id='view'>{svg.rect(view, "")}</clipPath>" + group(
+    "id='camera' clip-path='url(#view)'",
+    reel.moved(@shift, reel.scaled(@zoom, @zoom, scene)),
+  )
 }
