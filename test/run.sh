@@ -28,5 +28,11 @@ expect_text err 'no such file or folder'
 expect_exit 2 "$PROGRAM" ""
 expect_text err 'at least one letter'
 
+# About the longest name that fits, and one that's far too long.
+expect_exit 0 "$PROGRAM" "$(yes Quack | head -n 24 | tr '\n' ' ')" --seed 18446744073709551615
+expect_text out '</svg>'
+expect_exit 2 "$PROGRAM" "$(yes Quack | head -n 10000 | tr '\n' ' ')"
+expect_text err 'too long'
+
 expect_exit 0 "$PROGRAM" --help
 expect_text out usage
