@@ -8,13 +8,14 @@ import ./workshop
 
 fn draw(name: Str, story: Story, reel: Reel) -> Text {
   palette = story.design.palette
+  inks = sign.layers(story.block, palette)
   layers = [
     workshop.wall(palette),
     story.printmaker.draw_body(reel, palette.deep),
     workshop.furniture(palette),
     lino.draw(reel, story.block, story.coats, palette, story.renewed_at),
     svg.group("id='flattened'", story.duck.draw_flattened(reel, palette)),
-    story.sheet.draw(reel, palette, svg.group("id='guest'", story.guest.draw(reel, palette))),
+    story.sheet.draw(reel, inks, svg.group("id='guest'", story.guest.draw(reel, palette))),
     svg.group("id='lump'", story.duck.draw_lump(reel)),
     story.printmaker.draw_arm(reel, palette),
     svg.group("id='duck'", story.duck.draw(reel, palette)),
@@ -22,8 +23,7 @@ fn draw(name: Str, story: Story, reel: Reel) -> Text {
     svg.group("id='balloons'", story.balloons.map(balloon => balloon.draw(reel)).join("")),
   ]
 
-  definitions =
-    "<defs>{sign.definitions(story.block)}{lino.definitions(story.design, story.home())}</defs>\n"
+  definitions = "<defs>{sign.definitions(story.block, inks)}{lino.definitions(story.design, story.home())}</defs>\n"
   svg.document(name, workshop.view, definitions + story.camera.film(reel, layers.join("")))
 }
 

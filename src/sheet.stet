@@ -1,10 +1,10 @@
 // The sheet of paper that becomes the sign. It hangs beside the easel, and turns over like a page
 // to lie face down on the block, which is what mirrors each impression.
-import ./design { Palette }
+import ./design
 import ./geometry { Point, point }
 import ./lino
 import ./reel { Reel }
-import ./sign { paper }
+import ./sign { Layer, paper }
 import ./svg { number, rect }
 import ./track { Cues, Ease, Motion, Track }
 import ./workshop { hook, outlined }
@@ -43,9 +43,9 @@ const bulldog_clip = """
   """
 
 // `guest` is the duck, once it has jumped in.
-pub fn Sheet.draw(self, reel: Reel, palette: Palette, guest: Str) -> Text {
+pub fn Sheet.draw(self, reel: Reel, layers: [Layer], guest: Str) -> Text {
   var front = rect(sign.sheet, "fill='{paper}' {outlined}")
-  for round, ink in @inks { front += reel.faded(ink, sign.impression(round, palette)) }
+  for layer in layers { front += reel.faded(@inks[layer.round], layer.draw()) }
 
   // From behind, the print shows faintly through the paper.
   veil = reel.smooth("opacity", @flip.keys, time => number((@flip.at(time) * -6).clamp(0, 0.84), 2))

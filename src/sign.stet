@@ -2,6 +2,7 @@
 // that are cut from the block on screen.
 import ./block { Block, face }
 import ./design { Palette }
+import ./geometry { Point, point }
 import ./svg { group, rect }
 
 pub const paper = "#fdf6e3"
@@ -14,31 +15,89 @@ pub fn lino_mask(id: Str, cuts: Str) -> Text {
 
 pub fn use_cut(number: Int) -> Text { "<use href='#cut{number}'/>" }
 
-pub fn definitions(block: Block) -> Text {
+// One ink of the sign: the block's face in this color, less the cuts with these numbers, and
+// mirrored. The sign is drawn from its layers alone.
+pub data Layer { round: Size, color: Text, cuts: List<Size> }
+
+// Whether a layer puts ink on a point of the sign. This is how a viewer reads what `Layer.mask` and
+// `Layer.draw` write.
+pub spec fn Layer.inks(self, block: Block, on_sign: Point) -> Bool {
+  at = point(-on_sign.x, on_sign.y)
+  face.holds(at)
+    and not any number, cut in block.cuts { @cuts.has(number) and cut.outline.covers(at) }
+}
+
+fn layer_of(block: Block, palette: Palette, round: Size) -> Layer {
+  require round < block.impressions.size
+  claim result.round == round and result.color == palette.ink(round)
+  claim every number: Size {
+    result.cuts.has(number) == (number < block.impressions[round].cut_count)
+  }
+
+  claim every on_sign: Point { result.inks(block, on_sign) == block.prints(round, on_sign) }
+
+  cuts: List<Size> = List.filled_by(block.impressions[round].cut_count, number => number)
+  prove every number in 0..cuts.size { cuts[number] == number and cuts.has(number) }
+  Layer { round, color: palette.ink(round), cuts }
+}
+
+// The layers, from the bottom up.
+pub fn layers(block: Block, palette: Palette) -> List<Layer> {
+  claim result.size == block.impressions.size
+  claim every round, layer in result { layer.round == round and layer.color == palette.ink(round) }
+
+  // Each inks just the mirror image of the lino that was left when its impression was pressed.
+  claim every round, impression in block.impressions {
+    every on_sign: Point {
+      result[round].inks(block, on_sign)
+        == block.has_lino(point(-on_sign.x, on_sign.y), impression.time)
+    }
+  }
+
+  List.filled_by(block.impressions.size, round => layer_of(block, palette, round))
+}
+
+fn Layer.mask(self) -> Text {
+  // It's the white face, and then each of the layer's cuts, and nothing else.
+  claim result
+    == "<mask id='impression{@round}'>{rect(face, "fill='#fff'")}".bytes
+      + @cuts.flat_map(number => "<use href='#cut{number}'/>".bytes)
+      + "</mask>\n".bytes
+
+  var cuts = ""
+  for at, number in @cuts {
+    invariant cuts == @cuts[..at].flat_map(done => "<use href='#cut{done}'/>".bytes)
+
+    cuts += use_cut(number)
+  }
+
+  lino_mask("impression{@round}", cuts)
+}
+
+pub fn Layer.draw(self) -> Text {
+  // It's the face, seen through the layer's own mask, in a mirror.
+  claim result
+    == "<g transform='scale(-1 1)'>{rect(face, "fill='{@color}' mask='url(#impression{@round})'")}</g>\n"
+
+  ink = rect(face, "fill='{@color}' mask='url(#impression{@round})'")
+  group("transform='scale(-1 1)'", ink)
+}
+
+pub fn definitions(block: Block, inks: [Layer]) -> Text {
+  claim every ink in inks { result.contains(ink.mask()) }
+
   var source = ""
   for number, cut in block.cuts {
     source += "<path id='cut{number}' d='{svg.outline_data(cut.outline)}'/>\n"
   }
 
-  for round, impression in block.impressions {
-    cuts = List.filled_by(impression.cut_count, number => use_cut(number))
-    source += lino_mask("impression{round}", cuts.join(""))
-  }
-
+  for ink in inks { source += ink.mask() }
   source
-}
-
-pub fn impression(round: Int, palette: Palette) -> Text {
-  ink = rect(face, "fill='{palette.ink(round)}' mask='url(#impression{round})'")
-  group("transform='scale(-1 1)'", ink)
 }
 
 // The finished sign, as a picture by itself.
 pub fn picture(name: Str, block: Block, palette: Palette) -> Text {
-  inks = List.filled_by(block.impressions.size, round => impression(round, palette)).join("")
-  svg.document(
-    name,
-    sheet,
-    "<defs>{definitions(block)}</defs>{rect(sheet, "fill='{paper}'")}{inks}",
-  )
+  inks = layers(block, palette)
+  printed = rect(sheet, "fill='{paper}'") + inks.map(ink => ink.draw()).join("")
+  svg.document(name, sheet, "<defs>{definitions(block, inks)}</defs>{printed}")
 }
