@@ -9,7 +9,7 @@ import ./reel { Reel }
 import ./sign
 import ./svg { group, number, pair, rect }
 import ./trace
-import ./track { Track, during }
+import ./track { Cues, Track, during }
 import ./workshop { outlined }
 
 // One rolling of ink, which covers the lino to the right of `edge`.
@@ -58,6 +58,36 @@ fn cut_in_progress(reel: Reel, index: Int, cut: Cut) -> Text {
   reel.shown(during(cut.start, cut.end), trail)
 }
 
+// When the whole of a cut is in the block's mask.
+fn when_masked(cut: Cut, renewed_at: Int) -> Cues<Bool> { during(cut.end, renewed_at) }
+
+pub proof fn a_cut_stays_until_the_block_is_renewed(
+  cut: Cut,
+  renewed_at: Int,
+  earlier: Int,
+  later: Int,
+) {
+  require 0 <= earlier <= later < renewed_at
+  claim when_masked(cut, renewed_at).at(later) == (cut.end <= later)
+  claim if when_masked(cut, renewed_at).at(earlier) { when_masked(cut, renewed_at).at(later) }
+}
+
+// As the sheet is pressed, the block's mask and that ink's mask have the same cuts.
+pub proof fn the_sign_has_the_cuts_that_we_saw(
+  block: Block,
+  palette: Palette,
+  renewed_at: Int,
+  round: Size,
+  number: Size,
+) {
+  require round < block.impressions.size and number < block.cuts.size
+  require 0 <= block.impressions[round].time < renewed_at
+  claim if sign.layers(block, palette) returns layers {
+    layers[round].cuts.has(number)
+      == when_masked(block.cuts[number], renewed_at).at(block.impressions[round].time)
+  }
+}
+
 pub fn draw(reel: Reel, block: Block, coats: [Coat], palette: Palette, renewed_at: Int) -> Text {
   var surface = "<use href='#fresh'/>"
   for round, coat in coats {
@@ -69,7 +99,7 @@ pub fn draw(reel: Reel, block: Block, coats: [Coat], palette: Palette, renewed_a
   for index, cut in block.cuts {
     clips += "<clipPath id='inside{index}'>{sign.use_cut(index)}</clipPath>"
     cuts += cut_in_progress(reel, index, cut)
-    cuts += reel.shown(during(cut.end, renewed_at), sign.use_cut(index))
+    cuts += reel.shown(when_masked(cut, renewed_at), sign.use_cut(index))
   }
 
   """

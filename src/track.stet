@@ -119,6 +119,10 @@ pub fn Cues.set<T>(edit self, time: Int, take value: T) {
 
 // True from `start` until `end`.
 pub fn during(start: Int, end: Int) -> Cues<Bool> {
+  claim every time: Int {
+    if time >= 0 { result.at(time) == (start <= time < end) }
+  }
+
   var cues = Cues(false)
   cues.set(start, true)
   cues.set(end, false)
