@@ -1,4 +1,6 @@
 // These read the finished SVG, since that's what a viewer gets.
+import ./player { Element, Value, just_after }
+import ./shops { Shop }
 
 // The value of an attribute in the first element that has it.
 fn attribute(source: Str, name: Str) -> Str {
@@ -47,4 +49,80 @@ test "a seed always gives the same cartoon, and the next seed gives another chas
     (story.stage("Bo", seed), story.stage("Bo", seed), story.stage("Bo", u64(seed) + 1))
   expect moving("Bo", first) == moving("Bo", again)
   expect first.duck.ground != next.duck.ground
+}
+
+// How far apart rounding can leave two copies of a value. Some angles are in whole degrees.
+fn rounding(name: Str, value: Str) -> F64 {
+  if name == "opacity" or value.starts_with("scale") { return 0.02 }
+  if name == "stroke-dashoffset" and player.to_number(value).abs() < 1 { return 0.1 }
+  1.1
+}
+
+// Lists the attributes of a still that aren't what the moving cartoon has at its time. Writing a
+// jump can delay a key by a millisecond, so a number can be anywhere that it goes within that.
+fn differences(frame: Element, cartoon: Element, time: Int) -> List<Text> {
+  (frozen, playing) = (frame.flattened(), cartoon.flattened())
+  if frozen.map(element => element.tag) != playing.map(element => element.tag) {
+    return ["elements"]
+  }
+
+  var found = List<Text>()
+  for at, element in playing {
+    var expected = copy element.attributes
+    for animation in element.animations {
+      name = animation.attribute
+      (shown, played) = (frozen[at].get(name), animation.at(just_after(time)))
+      expected[name] = played
+      if animation.is_discrete { continue }
+
+      (value, from, to) =
+        (Value.of(shown), Value.of(played), Value.of(animation.at(just_after(time + 1))))
+      slack = rounding(name, shown)
+      is_close = value.words == from.words and every n, number in value.numbers {
+        min(from.numbers[n], to.numbers[n]) - slack
+          <= number
+          <= max(from.numbers[n], to.numbers[n]) + slack
+      }
+
+      if is_close { expected[name] = shown }
+    }
+
+    if frozen[at].attributes != expected {
+      found.push("at {time}, {frozen[at].attributes} isn't {expected}")
+    }
+  }
+
+  found
+}
+
+fn expect_stills_to_match(name: Str, staged: Story, times: [Int]) {
+  cartoon = player.parse(moving(name, staged))
+  for time in times {
+    expect differences(player.parse(still(name, staged, time)), cartoon, time) == []
+  }
+}
+
+test "a still is the moving cartoon at that time, in any time around" (
+  shop: Shop,
+  seed: u64,
+  time: u32,
+) {
+  expect_stills_to_match(shop.title, story.stage(shop.title, seed), [Int(time)])
+}
+
+test "stills match the moving cartoon all through one loop, and where things jump" {
+  set_time_limit(120s)
+  staged = story.stage("Bo's", 1)
+  jumps = staged.block.impressions.map(impression => impression.time)
+    + [staged.block.cuts[0].end, staged.renewed_at, staged.length()]
+  edge_on = staged.block.impressions.map(impression => impression.time - 255)
+  steps = List.filled_by(60, step => staged.length() * step / 60)
+  expect_stills_to_match("Bo's", staged, steps + edge_on + jumps.flat_map(time => [time - 1, time]))
+}
+
+test "a viewer that can't animate shows the still of the duck on the comma" {
+  staged = story.stage("Bo's", 1)
+  (cartoon, poster) = (moving("Bo's", staged), still("Bo's", staged, staged.poster))
+  expect player.parse(cartoon).flattened().map(element => element.attributes)
+    == player.parse(poster).flattened().map(element => element.attributes)
 }

@@ -38,3 +38,19 @@ test "a still and the sign have no animation" with scenarios {
     expect run_command("Bo --sign --at 2s").exit_code == 2
   })
 }
+
+fn frame_at(time: Int) -> Text { run_command("Bo --seed 4 --at {time}ms").stdout }
+
+test "a time past the end of the loop is in a later time around" with scenarios {
+  with_tool(() => {
+    staged = story.stage("Bo", 4)
+    for time in [0, 21_500, staged.length() - 1] {
+      frame = frame_at(time)
+      expect frame == cartoon.still("Bo", staged, time)
+      expect frame_at(time + staged.length()) == frame
+      expect frame_at(time + staged.length() * 100_000) == frame
+    }
+
+    expect frame_at(21_500) != frame_at(0)
+  })
+}

@@ -45,10 +45,16 @@ const skin = "#f3bf9a"
 const sleeve = "#f6f1e7"
 const stripe = "#3a4a73"
 
+// How far the pupils are from the middle of the eyes.
+fn Printmaker.gaze(self, time: Int) -> Point {
+  (@wrist.at(time) + Tool.gouge.offset() - head).normalize_or_zero() * 10
+}
+
 fn Printmaker.eyes(self, reel: Reel) -> Text {
-  pupils = reel.transform("translate", @wrist.keys(), time => {
-    pair((@wrist.at(time) + Tool.gouge.offset() - head).normalize_or_zero() * 10)
-  })
+  gaze = Motion {
+    x: Track.sampled(@wrist.keys(), time => @gaze(time).x),
+    y: Track.sampled(@wrist.keys(), time => @gaze(time).y),
+  }
 
   brows = reel.smooth("d", @temper.keys, time => {
     inner = number(-44 + 14 * @temper.at(time))
@@ -59,14 +65,15 @@ fn Printmaker.eyes(self, reel: Reel) -> Text {
   """
     <circle cx='-27' cy='-8' r='23' fill='#fff'/><circle cx='27' cy='-8' r='23' fill='#fff'/>
     <path d='M-50-10-66-16M50-10 66-16M-4-10H4'/>
-    {pupils.around("<path d='M-27-8h0M27-8h0' stroke-width='13'/>")}
+    {reel.moved(gaze, "<path d='M-27-8h0M27-8h0' stroke-width='13'/>")}
     {brows.element("path", "stroke='#6d6a72' stroke-width='10'")}
     """
 }
 
 // All that's behind the easel.
 pub fn Printmaker.draw_body(self, reel: Reel, beret: Str) -> Text {
-  flush = reel.smooth("opacity", @temper.keys, time => number(max(@temper.at(time), 0) * 0.55, 2))
+  redness = Track.sampled(@temper.keys, time => max(@temper.at(time), 0) * 0.55)
+  flush = reel.tracked("opacity", redness, 2)
   mouth =
     reel.smooth("d", @temper.keys, time => "M-15 54Q0 {number(56 - 14 * @temper.at(time))} 15 54")
   sunk = reel.transform("translate", @sink.keys, time => "0 {number(@sink.at(time))}")

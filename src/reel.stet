@@ -24,10 +24,7 @@ fn Reel.animation(self, opening: Str, frames: [(Int, Text)]) -> Text {
 }
 
 fn Reel.frames(self, keys: [Key], value: fn(Int) -> Text) -> List<(Int, Text)> {
-  var times = keys.map(key => key.time) + [@length]
-  times.sort()
-  times.dedup()
-
+  times = track.times_of(keys + [Key { time: @length, value: 0 }])
   values = times.map(time => value(time))
   var frames = List<(Int, Text)>()
   for at, time in times {
@@ -42,7 +39,8 @@ fn Reel.frames(self, keys: [Key], value: fn(Int) -> Text) -> List<(Int, Text)> {
   frames
 }
 
-// Animates an attribute whose value changes smoothly between the times of `keys`.
+// Animates an attribute whose value changes between the times of `keys`. The numbers in it have to
+// go straight from each key to the next, or a still won't match. `Track.sampled` makes them do so.
 pub fn Reel.smooth(self, name: Str, keys: [Key], value: fn(Int) -> Text) -> Animated {
   Animated {
     attribute: "{name}='{value(@poster)}'",

@@ -48,8 +48,8 @@ pub fn Sheet.draw(self, reel: Reel, layers: [Layer], guest: Str) -> Text {
   for layer in layers { front += reel.faded(@inks[layer.round], layer.draw()) }
 
   // From behind, the print shows faintly through the paper.
-  veil = reel.smooth("opacity", @flip.keys, time => number((@flip.at(time) * -6).clamp(0, 0.84), 2))
-  back = veil.around(rect(sign.sheet.grown(-2), "fill='{paper}'"))
+  veil = Track.sampled(@flip.keys, time => (@flip.at(time) * -6).clamp(0, 0.84))
+  back = reel.faded(veil, rect(sign.sheet.grown(-2), "fill='{paper}'"))
 
   shadow = svg.group("transform='translate(10 12)'", rect(sign.sheet, "opacity='.16'"))
   printed = shadow + front + guest + back + svg.group(outlined, bulldog_clip)

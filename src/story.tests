@@ -1,12 +1,4 @@
-table Shop | title: Str {
-  bakery   | "Rosa's Bakery"
-  thin     | "I"
-  round    | "O"
-  accented | "Café Müller & Søn"
-  one_word | "Ironmongery"
-  dotted   | "J. 7 L.T."
-  long     | "The Quick Brown Fox Jumps Over The Lazy Dog Grooming Parlor, Tea Room and Bicycle Repair Works Since 1987"
-}
+import ./shops { Shop }
 
 // Points spread over the whole block.
 fn samples() -> List<Point> {

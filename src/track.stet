@@ -3,6 +3,14 @@ import ./geometry { Point, mix, point }
 
 pub data Key { time: Int, value: F64 }
 
+// In order, and each only once.
+pub fn times_of(keys: [Key]) -> List<Int> {
+  var times = keys.map(key => key.time)
+  times.sort()
+  times.dedup()
+  times
+}
+
 pub type Ease = steady | speeding | slowing | smooth | overshoot
 
 fn Ease.of(self, part: F64) -> F64 {
@@ -23,6 +31,12 @@ const piece = 40
 pub type Track { pub readonly keys: List<Key> }
 
 pub fn Track.new(value: F64) -> Track { Track { keys: [Key { time: 0, value }] } }
+
+// Has `value` at the time of each of `keys`, and goes straight from each to the next, as an SVG
+// animation does.
+pub fn Track.sampled(keys: [Key], value: fn(Int) -> F64) -> Track {
+  Track { keys: times_of(keys).map(time => Key { time, value: value(time) }) }
+}
 
 pub fn Track.at(self, time: Int) -> F64 {
   require time >= 0

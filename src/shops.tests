@@ -1,0 +1,10 @@
+// Names of several shapes, for tests.
+pub table Shop | title: Str {
+  bakery       | "Rosa's Bakery"
+  thin         | "I"
+  round        | "O"
+  accented     | "Café Müller & Søn"
+  one_word     | "Ironmongery"
+  dotted       | "J. 7 L.T."
+  long         | "The Quick Brown Fox Jumps Over The Lazy Dog Grooming Parlor, Tea Room and Bicycle Repair Works Since 1987"
+}
