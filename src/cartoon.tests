@@ -1,5 +1,8 @@
 // These read the finished SVG, since that's what a viewer gets.
+import ./geometry { Rect }
+import ./painter { Grid, Picture, Pixel }
 import ./player { Element, Value, just_after }
+import ./sheet
 import ./shops { Shop }
 
 // The value of an attribute in the first element that has it.
@@ -125,4 +128,68 @@ test "a viewer that can't animate shows the still of the duck on the comma" {
   (cartoon, poster) = (moving("Bo's", staged), still("Bo's", staged, staged.poster))
   expect player.parse(cartoon).flattened().map(element => element.attributes)
     == player.parse(poster).flattened().map(element => element.attributes)
+}
+
+// The things in the room, from back to front, without the camera that moves over them.
+fn room(cartoon: Picture) -> read List<Element> {
+  cartoon.target("#camera").children[0].children[0].children
+}
+
+fn in_room(cartoon: Picture, id: Str) -> List<Element> {
+  room(cartoon).filter(element => element.attributes.get("id") == id)
+}
+
+// No point of this is at a round number, where an edge could go either way.
+const over_sheet = Grid { area: sign.sheet, columns: 62, rows: 48 }
+
+// The sheet as it hangs on its hook.
+fn hanging_sheet(cartoon: Picture, time: Int) -> List<Pixel> {
+  Rect { left, top, right, bottom } = sign.sheet
+  (x, y) = (sheet.hanging.x, sheet.hanging.y)
+  area = Rect { left: left + x, top: top + y, right: right + x, bottom: bottom + y }
+  painting = cartoon.paint(in_room(cartoon, "sheet"), Grid { ..over_sheet, area }, just_after(time))
+  expect painting.left_out == ["circle", "path"]  // These are the bulldog clip.
+  painting.pixels
+}
+
+fn wrong_points(pixels: [Pixel], expected: [Pixel], grid: Grid) -> List<geometry.Point> {
+  var wrong = List<geometry.Point>()
+  for index, pixel in pixels {
+    if pixel != expected[index] { wrong.push(grid.point(index)) }
+  }
+
+  wrong
+}
+
+test "the sign, in the cartoon and by itself, is the inked blocks mirrored and stacked" (
+  shop: Shop,
+  seed: u64,
+) {
+  staged = story.stage(shop.title, seed)
+  palette = staged.design.palette
+  cartoon = Picture.of(moving(shop.title, staged))
+
+  var stack = List.filled(over_sheet.size(), Pixel.of(sign.paper))
+  for round, ink in [palette.yellow, palette.orange, palette.deep, palette.dark] {
+    // Until it's taken off its hook for this ink, the sheet has only the ones before.
+    time = staged.block.impressions[round].time
+    expect wrong_points(hanging_sheet(cartoon, time - 600), stack, over_sheet) == []
+
+    inked = cartoon.paint(in_room(cartoon, "surface"), over_sheet, just_after(time)).pixels
+    color = Pixel.of(ink)
+    for index, pixel in inked {
+      column = index % over_sheet.columns
+      opposite = index - column + (over_sheet.columns - 1 - column)
+      is_inked = staged.block.prints(round, over_sheet.point(opposite))
+      expect pixel == if is_inked { color } else { Pixel {} }
+      if is_inked { stack[opposite] = pixel }
+    }
+  }
+
+  expect wrong_points(hanging_sheet(cartoon, staged.poster), stack, over_sheet) == []
+
+  alone = Picture.of(sign.picture(shop.title, staged.block, palette))
+  painting = alone.paint(alone.root.children, over_sheet, 0)
+  expect wrong_points(painting.pixels, stack, over_sheet) == [] and painting.left_out == []
+  expect alone.root.get("viewBox") == "-386 -26 772 622"
 }

@@ -54,3 +54,12 @@ test "a time past the end of the loop is in a later time around" with scenarios 
     expect frame_at(21_500) != frame_at(0)
   })
 }
+
+test "--sign draws the sign of the chase with that name and seed" with scenarios {
+  with_tool(() => {
+    staged = story.stage("Bo", 4)
+    expect run_command("Bo --seed 4").stdout == cartoon.moving("Bo", staged)
+    expect run_command("Bo --seed 4 --sign").stdout
+      == sign.picture("Bo", staged.block, staged.design.palette)
+  })
+}

@@ -1,11 +1,13 @@
 // Reads an SVG and plays its animations, for tests. It follows SVG's rules, and shares no code with
 // what writes the cartoon. It panics at anything that it doesn't know how to play.
+import ./geometry { Point, point }
 
 pub data Element {
   tag: Text,
   attributes: Map<Text, Text>,
   children: List<Element> = [],
   animations: List<Animation> = [],
+  lines: List<List<Point>>? = none,  // if it's a path with only straight sides
 }
 
 // `times` and `duration` are in milliseconds. `transform` is a kind of transform, such as "scale".
@@ -24,6 +26,18 @@ pub fn Element.get(self, name: Str) -> Str {
 
 pub fn to_number(text: Str) -> F64 { text.to_float() else panic("it's a number") }
 
+const straight = ascii_set("MZ-.0123456789 ")
+
+fn parse_lines(data_text: Str) -> List<List<Point>>? {
+  if data_text.skip(0, straight) < data_text.size { return none }
+
+  data_text.split('M').filter(piece => not piece.is_empty()).map(piece => {
+    numbers = piece.trim_suffix("Z").replace("-", " -").words().map(word => to_number(word))
+    line = List.filled_by(numbers.size / 2, at => point(numbers[2 * at], numbers[2 * at + 1]))
+    if piece.ends_with("Z") { line + [line[0]] } else { line }
+  })
+}
+
 fn parse_tag(source: Str) -> Element {
   var (tag, rest) = source.cut(' '), attributes = Map<Text, Text>()
   while rest is some(left) and left.cut_text("='") is (name, some(quoted)) {
@@ -33,7 +47,8 @@ fn parse_tag(source: Str) -> Element {
     rest = after
   }
 
-  Element { tag, attributes }
+  lines = if attributes.get("d") is some(text) { parse_lines(text) } else { none }
+  Element { tag, attributes, lines }
 }
 
 fn Animation.of(element: Element) -> Animation {
@@ -115,11 +130,13 @@ pub fn Animation.at(self, time: F64) -> Text {
   if @transform is some(kind) { "{kind}({value})" } else { value }
 }
 
-// The picture as a viewer shows it at this time, with no animations left.
-pub fn Element.paused(self, time: F64) -> Element {
-  var attributes = @attributes
-  for animation in @animations { attributes[animation.attribute] = animation.at(time) }
-  Element { tag: @tag, attributes, children: @children.map(child => child.paused(time)) }
+// An attribute as a viewer shows it at this time.
+pub fn Element.at(self, name: Str, time: F64) -> Text? {
+  for animation in @animations {
+    if animation.attribute == name { return animation.at(time) }
+  }
+
+  @attributes.get(name)
 }
 
 // This element and all that are inside it, in order.
@@ -140,8 +157,7 @@ test "the player blends, jumps, steps and repeats" {
     <animateTransform attributeName='transform' type='scale' {timing} keyTimes='0;1' values='0;4'/></g>
     """)
 
-  (early, late) = (picture.paused(25), picture.paused(250))
-  expect Value.of(early.get("d")) == Value.of("M4 0") and late.get("d") == "M1 1"
-  expect early.get("display") == "none" and late.get("display") == "inline"
-  expect Value.of(late.get("transform")) == Value.of("scale(2)") and late.get("x") == "7"
+  expect picture.at("d", 25) == "M4.00000 0.00000" and picture.at("d", 250) == "M1 1"
+  expect picture.at("display", 25) == "none" and picture.at("display", 250) == "inline"
+  expect picture.at("transform", 250) == "scale(2.00000)" and picture.at("x", 250) == "7"
 }
