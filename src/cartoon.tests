@@ -1,9 +1,10 @@
 // These read the finished SVG, since that's what a viewer gets.
 import ./geometry { Rect }
 import ./painter { Grid, Picture, Pixel }
-import ./player { Element, Value, just_after }
+import ./player { Element, Value, just_after, just_before }
 import ./sheet
 import ./shops { Shop }
+import ./block
 
 // The value of an attribute in the first element that has it.
 fn attribute(source: Str, name: Str) -> Str {
@@ -192,4 +193,49 @@ test "the sign, in the cartoon and by itself, is the inked blocks mirrored and s
   painting = alone.paint(alone.root.children, over_sheet, 0)
   expect wrong_points(painting.pixels, stack, over_sheet) == [] and painting.left_out == []
   expect alone.root.get("viewBox") == "-386 -26 772 622"
+}
+
+// Just before and after each time that the block's mask changes course, and halfway between those.
+fn carving_times(cartoon: Picture, until: Int) -> List<F64> {
+  var keys = cartoon.target("#lino")
+      .flattened()
+      .flat_map(element => element.animations.flat_map(animation => animation.times))
+      .map(time => time.round().to_int() else panic("a time is finite"))
+      .filter(time => time < until)
+    + [until]
+  keys.sort()
+  keys.dedup()
+
+  var times = List<F64>()
+  for at in 1..keys.size {
+    times.extend([
+      just_after(keys[at - 1]),
+      F64(keys[at - 1] + keys[at]) / 2,
+      just_before(keys[at]),
+    ])
+  }
+
+  times
+}
+
+test "no lino comes back in the moving cartoon until the block is renewed" (shop: Shop, seed: u64) {
+  staged = story.stage(shop.title, seed)
+  cartoon = Picture.of(moving(shop.title, staged))
+  surface = in_room(cartoon, "surface")
+  grid = Grid { area: block.face, columns: 34, rows: 26 }
+
+  var before = cartoon.paint(surface, grid, 0).pixels
+  expect before.all(pixel => pixel.alpha == 1)
+  for time in carving_times(cartoon, staged.renewed_at) {
+    now = cartoon.paint(surface, grid, time).pixels
+    var returned = List<Text>()
+    for index, pixel in now {
+      if pixel.alpha > before[index].alpha + 1e-9 { returned.push("{grid.point(index)} at {time}") }
+    }
+
+    expect returned == []
+    before = now
+  }
+
+  expect before.count(pixel => pixel.alpha > 0) < grid.size() / 2
 }

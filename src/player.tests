@@ -145,8 +145,8 @@ pub fn Element.flattened(self) -> List<Element> {
     + @children.flat_map(child => child.flattened())
 }
 
-// A key's time is written to a millionth of the loop. This is enough later to be sure of being past
-// it.
+// A key's time is written to a millionth of the loop. These are sure to be on each side of it.
+pub fn just_before(time: Int) -> F64 { F64(time) - 0.1 }
 pub fn just_after(time: Int) -> F64 { F64(time) + 0.1 }
 
 test "the player blends, jumps, steps and repeats" {
