@@ -239,3 +239,52 @@ test "no lino comes back in the moving cartoon until the block is renewed" (shop
 
   expect before.count(pixel => pixel.alpha > 0) < grid.size() / 2
 }
+
+// The attributes that jump from one time to another, in the parts of an element that are shown.
+fn jumps(element: Element, from: F64, to: F64) -> List<Text> {
+  if [from, to].all(time => element.at("display", time) == "none") { return [] }
+
+  var found = element.children.flat_map(child => jumps(child, from, to))
+  for animation in element.animations {
+    (before, after) = (animation.at(from), animation.at(to))
+    if before == after { continue }
+
+    (old_numbers, new_numbers) = (Value.of(before).numbers, Value.of(after).numbers)
+    is_smooth = not animation.is_discrete and every n, number in old_numbers {
+      (new_numbers[n] - number).abs() <= rounding(animation.attribute, before)
+    }
+
+    if not is_smooth {
+      found.push("{animation.attribute} goes from {before} to {after}")
+    }
+  }
+
+  found
+}
+
+test "nothing shows at the change of block, or at the join" (shop: Shop, seed: u64) {
+  staged = story.stage(shop.title, seed)
+  cartoon = Picture.of(moving(shop.title, staged))
+  (before, after) = (just_before(staged.renewed_at), just_after(staged.renewed_at))
+
+  // The block and the sheet are swapped, and have to look the same. The close grids cross the
+  // block's edges at every unit.
+  edges = block.face.grown(40)
+  for grid in [
+    Grid { area: workshop.view, columns: 62, rows: 48 },
+    Grid { area: edges, columns: 802, rows: 6 },
+    Grid { area: edges, columns: 6, rows: 652 },
+  ] {
+    (covered, renewed) =
+      (cartoon.paint(room(cartoon), grid, before), cartoon.paint(room(cartoon), grid, after))
+    expect wrong_points(renewed.pixels, covered.pixels, grid) == []
+  }
+
+  // Nothing else is swapped in sight.
+  swapped = ["surface", "sheet"].flat_map(id => jumps(cartoon.target("#{id}"), before, after))
+  expect jumps(cartoon.root, before, after)
+    == jumps(cartoon.target("#lino"), before, after) + swapped
+
+  // Ending as it began isn't enough, since a value could get there by a jump at the last moment.
+  expect jumps(cartoon.root, F64(staged.length() - 10), 10) == []
+}

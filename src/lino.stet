@@ -43,6 +43,14 @@ fn floor() -> Text {
   "{rect(face, "fill='#e9ddc4'")}<path d='{furrows}' fill='none' stroke='#d6c6a5' stroke-width='2.5'/>"
 }
 
+// The lino's shadow in the cuts. It stops at the edge of the face, since the back of the fallen
+// sign has none, and has to look just like a fresh block.
+fn shadow() -> Text {
+  offset = point(1, 3)
+  area = Rect { ..face, right: face.right - offset.x, bottom: face.bottom - offset.y }
+  group("transform='translate({pair(offset)})'", rect(area, "fill='#b9a683' mask='url(#lino)'"))
+}
+
 // While a cut is being made, it shows only where the gouge has been.
 fn cut_in_progress(reel: Reel, index: Int, cut: Cut) -> Text {
   var left = Track(1)
@@ -105,7 +113,7 @@ pub fn draw(reel: Reel, block: Block, coats: [Coat], palette: Palette, renewed_a
   """
     <defs>{clips}{sign.lino_mask("lino", cuts)}</defs>
     {edge()}{floor()}
-    {group("transform='translate(1 3)'", rect(face, "fill='#b9a683' mask='url(#lino)'"))}
+    {shadow()}
     {group("id='surface' mask='url(#lino)'", surface)}
     """
 }

@@ -178,4 +178,8 @@ test "the block is renewed only under the fallen sign" (shop: Shop, seed: u64) {
   expect story.sheet.is_block.at(before) and story.sheet.flip.at(before) == -1
   expect story.sheet.at.at(before) == point(0, 0)
   expect story.sheet.swing.at(before) == 0 and story.sheet.bow.at(before) == 0
+
+  // It turned into a block while it was edge on.
+  (turned_at, _) = story.sheet.is_block.changes[1]
+  expect story.sheet.flip.at(turned_at - 1) > 0 and story.sheet.flip.at(turned_at) <= 0
 }
