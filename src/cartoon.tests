@@ -1,7 +1,7 @@
 // These read the finished SVG, since that's what a viewer gets.
 import ./geometry { Rect }
 import ./painter { Grid, Picture, Pixel }
-import ./player { Element, Value, just_after, just_before }
+import ./player { Animation, Element, Value, just_after, just_before }
 import ./sheet
 import ./shops { Shop }
 import ./block
@@ -56,9 +56,9 @@ test "a seed always gives the same cartoon, and the next seed gives another chas
 }
 
 // How far apart rounding can leave two copies of a value. Some angles are in whole degrees.
-fn rounding(name: Str, value: Str) -> F64 {
-  if name == "opacity" or value.starts_with("scale") { return 0.02 }
-  if name == "stroke-dashoffset" and player.to_number(value).abs() < 1 { return 0.1 }
+fn rounding(element: Element, animation: Animation) -> F64 {
+  if element.attributes.get("pathLength") == "1" { return 0.001 }  // It's a part of a whole route.
+  if animation.attribute == "opacity" or animation.transform == "scale" { return 0.011 }
   1.1
 }
 
@@ -81,7 +81,7 @@ fn differences(frame: Element, cartoon: Element, time: Int) -> List<Text> {
 
       (value, from, to) =
         (Value.of(shown), Value.of(played), Value.of(animation.at(just_after(time + 1))))
-      slack = rounding(name, shown)
+      slack = rounding(element, animation)
       is_close = value.words == from.words and every n, number in value.numbers {
         min(from.numbers[n], to.numbers[n]) - slack
           <= number
@@ -251,7 +251,7 @@ fn jumps(element: Element, from: F64, to: F64) -> List<Text> {
 
     (old_numbers, new_numbers) = (Value.of(before).numbers, Value.of(after).numbers)
     is_smooth = not animation.is_discrete and every n, number in old_numbers {
-      (new_numbers[n] - number).abs() <= rounding(animation.attribute, before)
+      (new_numbers[n] - number).abs() <= rounding(element, animation)
     }
 
     if not is_smooth {

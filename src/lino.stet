@@ -56,7 +56,7 @@ fn cut_in_progress(reel: Reel, index: Int, cut: Cut) -> Text {
   var left = Track(1)
   left.move(cut.start, cut.end - cut.start, 0, :steady)
   left.jump(cut.end + 2, 1)
-  trail = reel.tracked("stroke-dashoffset", left).element(
+  trail = reel.tracked("stroke-dashoffset", left, 4).element(
     "path",
     """
       d='{svg.line_data(cut.route)}' pathLength='1' stroke-dasharray='1 2' fill='none' stroke='#000' stroke-width='{number(cut.width)}' clip-path='url(#inside{index})'

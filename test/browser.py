@@ -11,12 +11,13 @@ import zlib
 
 WIDTH, HEIGHT, COLUMNS = 360, 285, 8
 BLOCK, SIGN, ROOM = "-360 0 720 570", "455 -110 720 570", "-440 -280 1680 945"
+CORNER = "350 562 18 14.25"  # so close that each edge of the block is between two pixels
 ACTORS = "#hands, #duck, #flattened, #lump, #guest, #scraps, #balloons"
 PAPER, FLOOR = (0xFD, 0xF6, 0xE3), (0xE9, 0xDD, 0xC4)
 
-# Each shot is the cartoon paused at a time, with the camera held still and some things hidden.
+# Each shot is a picture paused at a time, with the camera held still and some things hidden.
 PAGE = """<body style="margin:0;display:grid;align-content:start;grid-template-columns:repeat(%d,%dpx)"><script>
-for (const [time, view, style] of %s) {
+for (const [file, time, view, style] of %s) {
   const frame = document.createElement("iframe");
   frame.style = "border:0;width:%dpx;height:%dpx";
   frame.onload = () => {
@@ -30,7 +31,7 @@ for (const [time, view, style] of %s) {
     svg.pauseAnimations();
     svg.setCurrentTime(time);
   };
-  frame.src = "cartoon.svg";
+  frame.src = file;
   document.body.append(frame);
 }
 </script>"""
@@ -118,14 +119,38 @@ def check_lino_never_returns(silhouettes):
     assert first == WIDTH * HEIGHT and last < first / 3, "the block should go from whole to mostly carved"
 
 
+def misplaced(one, other):
+    """The pixels of one picture that the other couldn't have if its edges moved by under a pixel."""
+    def is_possible(x, y):
+        around = [p for row in other[y - 1:y + 2] for p in row[x - 1:x + 2]]
+        return all(min(near) - 32 <= level <= max(near) + 32 for level, near in zip(one[y][x], zip(*around)))
+
+    return [(x, y) for y in range(1, HEIGHT - 1) for x in range(1, WIDTH - 1)
+            if one[y][x] != other[y][x] and not is_possible(x, y)]
+
+
+def check_stills(cartoon, times):
+    stills = film([(draw(f"at{time}.svg", "--at", f"{time}ms"), 0, ROOM, "") for time in times])
+    paused = film([(cartoon, time / 1000, ROOM, "") for time in times])
+    for time, still, frame in zip(times, stills, paused):
+        wrong = misplaced(still, frame) + misplaced(frame, still)
+        assert not wrong, f"--at {time}ms differs from the cartoon at {len(wrong)} pixels: {wrong[:5]}"
+    assert all(one != other for one, other in zip(stills, stills[1:])), "the stills should differ"
+
+
+def draw(file, *options):
+    subprocess.run([os.environ["PROGRAM"], "Rosa's Bakery", "--seed", "2", "-o", file, *options], check=True)
+    return file
+
+
 def main():
     if not shutil.which("chromium"):
         open(os.environ["SKIP_FILE"], "w").write("chromium isn't installed")
         return
 
-    subprocess.run([os.environ["PROGRAM"], "Rosa's Bakery", "--seed", "2", "-o", "cartoon.svg"], check=True)
-    svg = ElementTree.parse("cartoon.svg")
-    length = int(re.search(r"dur='(\d+)ms'", open("cartoon.svg").read())[1]) / 1000
+    cartoon = draw("cartoon.svg")
+    svg = ElementTree.parse(cartoon)
+    length = int(re.search(r"dur='(\d+)ms'", open(cartoon).read())[1]) / 1000
     coats = svg.findall(".//*[@id='surface']/{*}g/{*}rect")
     inks = [tuple(bytes.fromhex(coat.get("fill")[1:])) for coat in coats]
     rolled = [first_time(coat[0], "-400", length) + 0.05 for coat in coats]
@@ -135,20 +160,27 @@ def main():
     no_actors = ACTORS + " {display: none}"
     bare = no_actors + " #sheet {display: none}"
     shots = film(
-        [(time, BLOCK, bare) for time in rolled]
-        + [(leap - 0.1, SIGN, no_actors)]
-        + [((renewal - 0.01) * n / 22, BLOCK, bare + " #surface {filter: brightness(0)}") for n in range(23)])
+        [(cartoon, time, BLOCK, bare) for time in rolled]
+        + [(cartoon, leap - 0.1, SIGN, no_actors), (draw("sign.svg", "--sign"), 0, BLOCK, "")]
+        + [(cartoon, (renewal - 0.01) * n / 22, BLOCK, bare + " #surface {filter: brightness(0)}")
+           for n in range(23)])
 
     check_stack(shots[:4], inks, shots[4])
-    check_lino_never_returns(shots[5:])
+    check_stack(shots[:4], inks, shots[5])
+    check_lino_never_returns(shots[6:])
 
     # Chromium smooths edges differently in different parts of its window, so shots that have to
     # match exactly are taken in the same place.
     before, after = (
-        film([(length + moment, ROOM, ""), (renewal + moment, BLOCK, no_actors)])
+        film([(cartoon, length + moment, ROOM, ""), (cartoon, renewal + moment, BLOCK, no_actors),
+              (cartoon, renewal + moment, CORNER, no_actors)])
         for moment in (-0.002, 0.002))
     assert before[0] == after[0], "the loop has a join"
     assert before[1] == after[1], "the block's swap shows"
+    assert before[2] == after[2], "the block's swap shows at its edge"
+
+    # Half of these are in the second time around.
+    check_stills(cartoon, [1500 + 19_000 * n for n in range(8)])
 
 
 main()
