@@ -1,0 +1,72 @@
+import ./reader { Frame, Specimen, accent_frame, letter_frame }
+import ./trace
+
+const styles = [
+  Style {},
+  Style { has_serifs: true },
+  Style { slant: 0.14 },
+  Style { has_serifs: true, slant: 0.14 },
+]
+
+fn carved(text: Str, style: Style = Style {}) -> Glyph {
+  glyph(text, style) else panic("the font has it")
+}
+
+fn reading(seen: Glyph, frame: Frame, slant: F64, specimens: [Specimen]) -> List<Text> {
+  zoom = 10.0
+  ink = trace.outline(seen.shape().placed(Placement { scale: point(zoom, zoom) }))
+  reader.best_fits(frame.scan(slant, at => ink.covers(at * zoom)), specimens)
+}
+
+fn read_letter(text: Str, style: Style = Style {}) -> List<Text> {
+  reading(carved(text, style), letter_frame(carved(text)), style.slant, reader.letters)
+}
+
+test "each character has a picture to be read by" {
+  keys = (alphabet.utf8() else "").lines().map(line => "{line.cut(' ').0}")
+  pictured = reader.letters.flat_map(specimen => specimen.name.char_list().map(one => "{one}"))
+    + reader.accents.map(specimen => specimen.name)
+  expect keys.sorted() == pictured.sorted()
+}
+
+test "each character looks like its own picture in every style, and when plain like no other" {
+  for specimen in reader.letters {
+    for character in specimen.name.chars {
+      expect read_letter("{character}") == [specimen.name]
+      for style in styles { expect read_letter("{character}", style).has(specimen.name) }
+    }
+  }
+}
+
+test "each accent looks like its own picture and no other, over or under its letter" {
+  style = styles[each(0..styles.size)]
+  for specimen in reader.accents {
+    code = specimen.name.trim_prefix("U+").parse_digits(16) else panic("it's in hex")
+    accent = Char.of(u32(code)) else panic("it's a character")
+    seen =
+      reading(carved("N{accent}", style), accent_frame(carved("N")), style.slant, reader.accents)
+
+    // At this weight, a slanted comma below looks like a cedilla.
+    expect seen == [specimen.name]
+      or (style.slant > 0 and specimen.name == "U+0326" and seen == ["U+0327"])
+  }
+}
+
+// This checks that the pictures are exact enough to be worth having.
+test "no character would pass with a stroke missing" {
+  for specimen in reader.letters {
+    whole = carved("{specimen.name.char_list()[0]}")
+    for lost in 0..whole.strokes.size {
+      rest = Glyph { text: whole.text, strokes: whole.strokes[..lost] + whole.strokes[lost + 1..] }
+      if rest.strokes.is_empty() { continue }
+      expect not reading(rest, letter_frame(rest), 0, reader.letters).has(specimen.name)
+    }
+  }
+}
+
+test read_letter {
+  "’" => ["'"]
+  "”" => ["\""]
+  "—" => ["-"]
+  "•" => ["·"]
+}
