@@ -175,7 +175,9 @@ pub fn design(name: Str, edit rng: Rng) -> Design {
   land = inside.minus(below(waves))
   field = below(skyline_points(pick(edit rng, Skyline.all))).minus(rays(edit rng).minus(clearance))
 
-  // Each shape reaches a little way into what's been cut before it, so as to leave no hairline.
+  // Each shape reaches a little way into what's been cut before it, so as to leave no hairline. The
+  // shade goes right up to the letters, since a small one's outline is too thin to be cut all
+  // around.
   Design {
     palette,
     name: backward,
@@ -190,7 +192,7 @@ pub fn design(name: Str, edit rng: Rng) -> Design {
     field: field.plus(breezes(edit rng)).within(land).minus(shaded),
     sky: land.minus(shaded).plus(gleams(backward)),
     reflection: ripples(edit rng).minus(big_comma.grown(12)),
-    shade: shaded.grown(1.5).minus(letters.grown(1)),
+    shade: shaded.grown(1.5).minus(letters),
     pond: inside.within(below(waves)).minus(big_comma.grown(1.5)),
   }
 }

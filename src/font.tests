@@ -15,7 +15,7 @@ fn carved(text: Str, style: Style = Style {}) -> Glyph {
 fn reading(seen: Glyph, frame: Frame, slant: F64, specimens: [Specimen]) -> List<Text> {
   zoom = 10.0
   ink = trace.outline(seen.shape().placed(Placement { scale: point(zoom, zoom) }))
-  reader.best_fits(frame.scan(slant, at => ink.covers(at * zoom)), specimens)
+  reader.fits(frame.scan(slant, at => ink.covers(at * zoom)), specimens)
 }
 
 fn read_letter(text: Str, style: Style = Style {}) -> List<Text> {

@@ -52,34 +52,38 @@ pub fn accent_frame(upright: Glyph) -> Frame {
   }
 }
 
-// Whether each dot is mostly ink. The frame leans as the letter does.
-pub fn Frame.scan(self, slant: F64, is_ink: fn(Point) -> Bool) -> List<Bool> {
-  var dots = List<Bool>()
+// How many of nine spots in each dot are ink. The frame leans as the letter does.
+pub fn Frame.scan(self, slant: F64, is_ink: fn(Point) -> Bool) -> List<Int> {
+  var dots = List<Int>()
   for y in @rows {
     for x in @columns {
       spots = List.filled_by(9, n => point(x, y) + point(F64(n % 3 - 1), F64(n / 3 - 1)) * @radius)
-      dots.push(spots.count(at => is_ink(at + point((5 - at.y) * slant, 0))) >= 5)
+      dots.push(spots.count(at => is_ink(at + point((5 - at.y) * slant, 0))))
     }
   }
 
   dots
 }
 
-pub fn Specimen.misses(self, dots: [Bool]) -> Int {
+// Counts the dots in which at least `wrong_spots` of the nine spots are wrong.
+pub fn Specimen.misses(self, dots: [Int], wrong_spots: Int = 5) -> Int {
   require dots.size == @dots.size
 
   var count = 0
-  for at, is_ink in dots {
-    if @dots[at] == (if is_ink { '.' } else { '#' }) { count += 1 }
+  for at, inked in dots {
+    wrong = match @dots[at] {
+      '#' => 9 - inked
+      '.' => inked
+      else => 0
+    }
+
+    if wrong >= wrong_spots { count += 1 }
   }
 
   count
 }
 
-// The names of the pictures that fit best, if they have at most `most_misses` wrong dots.
-pub fn best_fits(dots: [Bool], specimens: [Specimen], most_misses: Int = 0) -> List<Text> {
-  fewest = specimens.map(specimen => specimen.misses(dots)).min() else panic("there are specimens")
-  specimens
-    .filter(specimen => specimen.misses(dots) == min(fewest, most_misses))
-    .map(specimen => specimen.name)
+// The names of the pictures that fit.
+pub fn fits(dots: [Int], specimens: [Specimen]) -> List<Text> {
+  specimens.filter(specimen => specimen.misses(dots) == 0).map(specimen => specimen.name)
 }

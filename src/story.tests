@@ -55,6 +55,7 @@ fn expect_readable(name: Str, seed: u64) {
   for glyph in glyphs {
     var whole = 0.0, dark = 0.0
     for stroke in glyph.strokes {
+      (whole_before, dark_before) = (whole, dark)
       for at in 1..stroke.size {
         (from, to) = (stroke[at - 1].at, stroke[at].at)
         darkened =
@@ -62,6 +63,9 @@ fn expect_readable(name: Str, seed: u64) {
         whole += (to - from).length()
         dark += (to - from).length() * F64(darkened) / 4
       }
+
+      // Only a serif, which is a stroke of two nibs, may be bitten off.
+      expect stroke.size == 2 or dark - dark_before >= (whole - whole_before) / 2
     }
 
     expect dark >= whole * 0.8
@@ -84,6 +88,14 @@ test "the name is readable on the finished sign" (shop: Shop, seed: u64) {
 test "every letter and digit survives being the one that's bitten" {
   letters = "ABCDEFGHIJKLMNOPQRSTUVWXYZ0123456789ÉÎ".char_list()
   expect_readable("{letters[each(0..letters.size)]}", 66400605)
+}
+
+// Their outline is too thin to be cut all around, and the dark ink once leaked through its gaps.
+test "the dark ink stops at the edge of small letters" {
+  story = stage(Shop.long.title, 6)
+  just_outside = trace.outline(story.design.name.shape().grown(0.7)).rings.flat_map(ring => ring)
+  expect just_outside.size > 1000
+  expect just_outside.count(at => inks_at(story, at) == 4) * 100 < just_outside.size
 }
 
 test "the duck never stands on lino that isn't there" (shop: Shop, seed: u64) {
