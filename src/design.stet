@@ -18,7 +18,7 @@ pub table Palette | yellow: Str | orange: Str | deep: Str | dark: Str | wall: St
   fireside        | "#fbd044"   | "#f6953a"   | "#cf3a2c" | "#35192b" | "#b9cdd0"
   riverbank       | "#f4cf45"   | "#ee8f38"   | "#3f8347" | "#1c2e27" | "#e3c9bb"
   harbor          | "#ffd042"   | "#f5853f"   | "#2f6db5" | "#171f3d" | "#dfd3b4"
-  damson          | "#fad34e"   | "#f7913f"   | "#a8326b" | "#2a1838" | "#c3d3c0"
+  damson          | "#fad34e"   | "#f7913f"   | "#b83a76" | "#2a1838" | "#c3d3c0"
 }
 
 pub fn Palette.ink(self, round: Int) -> Str { [@yellow, @orange, @deep, @dark][round] }

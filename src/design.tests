@@ -1,0 +1,33 @@
+import colors
+import ./sign
+
+// Relative luminance and contrast are as WCAG 2 defines them.
+fn luminance(color: Str) -> F64 {
+  parsed = colors.parse(color) else panic("it's a color")
+  light = [parsed.red(), parsed.green(), parsed.blue()].map(
+    level => colors.srgb_to_linear(F64(level) / 255)
+  )
+  0.2126 * light[0] + 0.7152 * light[1] + 0.0722 * light[2]
+}
+
+fn contrast(lighter: Str, darker: Str) -> F64 {
+  (luminance(lighter) + 0.05) / (luminance(darker) + 0.05)
+}
+
+expect contrast("#fff", "#000").is_near(21, 1e-6) and contrast("#fff", "#777").is_near(4.48, 0.01)
+
+test "each ink is darker than the paper and the inks before it" {
+  palette = each(Palette.all)
+  levels = [luminance(sign.paper)] + List.filled_by(rounds, round => luminance(palette.ink(round)))
+  expect every at in 1..levels.size { levels[at] < levels[at - 1] }
+}
+
+// WCAG asks for 4.5 behind ordinary text, and 3 for large or bold text.
+test "the dark ink stands out from every color that can be next to the name" {
+  palette = each(Palette.all)
+  for background in [sign.paper, palette.yellow, palette.orange] {
+    expect contrast(background, palette.dark) >= 4.5
+  }
+
+  expect contrast(palette.deep, palette.dark) >= 3  // This is only the letters' shading.
+}
