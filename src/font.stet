@@ -118,8 +118,9 @@ pub fn glyphs(word: Str, style: Style) -> List<Glyph> {
 pub fn Glyph.nibs(self) -> List<Nib> { @strokes.flat_map(stroke => stroke) }
 pub fn Glyph.shape(self) -> Shape { union(@strokes.map(stroke => pen_stroke(stroke))) }
 
+// This goes by what's carved, since Unicode calls some apostrophes letters.
 pub fn Glyph.is_letter_or_digit(self) -> Bool {
-  @text.char_list().any(character => unicode.is_letter(character) or character.is_digit())
+  @text.char_list().any(character => unicode.is_letter(plain(character)) or character.is_digit())
 }
 
 pub fn Glyph.bounds(self) -> Rect {

@@ -18,6 +18,7 @@ expect read_back("Jo´s") == "JO'S"
 expect read_back("9½") fails NoGlyph { text: "½" }
 expect read_back("") fails Unreadable.no_letters
 expect read_back(" ?! ") fails Unreadable.no_letters
+expect read_back("ʼʻ") fails Unreadable.no_letters
 expect read_back("Duck 鴨") fails NoGlyph { text: "鴨" }
 expect read_back("quack ".repeat(60)) fails Unreadable.too_long
 

@@ -154,6 +154,12 @@ test "one letter has a bite out of it" (shop: Shop, seed: u64) {
   expect story.duck.stance.changes.any(change => change.1 is :hiding)
 }
 
+test "the bite is out of a letter, even if the name ends in an apostrophe that Unicode calls one" {
+  story = stage("Joeʼ", 1)
+  bitten = story.design.name.glyphs().filter(glyph => share_with_inks(story, glyph.shape(), 1) > 0)
+  expect bitten.map(glyph => glyph.text) == ["E"]
+}
+
 test "each gag leaves its mark in the ink that came before it" (shop: Shop, seed: u64) {
   story = stage(shop.title, seed)
   for act in story.cast.acts {
