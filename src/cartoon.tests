@@ -240,6 +240,38 @@ test "no lino comes back in the moving cartoon until the block is renewed" (shop
   expect before.count(pixel => pixel.alpha > 0) < grid.size() / 2
 }
 
+fn shift(element: Element, time: F64) -> List<F64> {
+  Value.of(element.at("transform", time) else panic("it's moved")).numbers
+}
+
+// Where the duck's feet are, if it's drawn standing on its shadow.
+fn standing_at(cartoon: Picture, time: F64) -> geometry.Point? {
+  whole = cartoon.target("#duck").children[0]
+  placed = whole.children[0].children[0]
+  [shadow, lifted] = placed.children else panic("the duck is drawn over its shadow")
+  is_shown = whole.at("display", time) == "inline" and shadow.at("display", time) == "inline"
+  if not is_shown or shift(lifted, time)[1] != 0 { return none }
+  geometry.point(shift(placed, time)[0], shift(placed, time)[1])
+}
+
+test "the moving cartoon has lino under the duck's feet, up to the comma" (shop: Shop, seed: u64) {
+  staged = story.stage(shop.title, seed)
+  cartoon = Picture.of(moving(shop.title, staged))
+  surface = in_room(cartoon, "surface")
+
+  var stood = 0
+  for time in carving_times(cartoon, staged.renewed_at) + [F64(staged.poster)] {
+    feet = standing_at(cartoon, time) else continue
+    spot = Grid { area: Rect.around([feet]).grown(0.5), columns: 1, rows: 1 }
+    expect (time, cartoon.paint(surface, spot, time).pixels[0].alpha.round()) == (time, 1)
+    stood += 1
+  }
+
+  expect stood > 30
+  expect standing_at(cartoon, F64(staged.poster)) is some(last)
+    and (last - staged.design.perch).length() < 0.1
+}
+
 // The attributes that jump from one time to another, in the parts of an element that are shown.
 fn jumps(element: Element, from: F64, to: F64) -> List<Text> {
   if [from, to].all(time => element.at("display", time) == "none") { return [] }
