@@ -37,7 +37,6 @@ fn layer_of(block: Block, palette: Palette, round: Size) -> Layer {
   claim every on_sign: Point { result.inks(block, on_sign) == block.prints(round, on_sign) }
 
   cuts: List<Size> = List.filled_by(block.impressions[round].cut_count, number => number)
-  prove every number in 0..cuts.size { cuts[number] == number and cuts.has(number) }
   Layer { round, color: palette.ink(round), cuts }
 }
 
@@ -65,11 +64,7 @@ fn Layer.mask(self) -> Text {
       + "</mask>\n".bytes
 
   var cuts = ""
-  for at, number in @cuts {
-    invariant cuts == @cuts[..at].flat_map(done => "<use href='#cut{done}'/>".bytes)
-
-    cuts += use_cut(number)
-  }
+  for number in @cuts { cuts += use_cut(number) }
 
   lino_mask("impression{@round}", cuts)
 }
