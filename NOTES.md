@@ -19,11 +19,13 @@
 - The name is carved in capitals. It breaks at spaces and hyphens, and inside a word only if nothing
   else fits. A name is too long if its capitals would be under a twentieth of the block's height.
   Serifs take more room, so a name at the very limit may fit with one seed and not with another.
-- A name needs at least one letter or digit, since the duck has to hide behind one.
+- A name needs at least one letter or digit, since the duck has to hide behind one. No kind of
+  apostrophe counts as a letter.
 - Every chase has the duck's portrait, the swipes, the wing, the three feet, the bite and one
   flattening, and two more gags out of five. The first two inks are always a yellow and an orange.
 - The duck itself never prints, even when it's under the sheet. Only what's cut from the block does.
   `--sign` shows the sign before the duck jumps into it.
 - A viewer that can't animate shows the duck on the comma, beside the finished sign.
-- A time for `--at` that is past the end of the loop is in a later time around.
+- `--at` shows what the moving cartoon does at that time. A time that is past the end of the loop is in
+  a later time around.
 - If the picture can't be saved, the exit code is 1.

@@ -16,23 +16,55 @@ and the motto. A name can have Latin letters with accents, digits and common pun
 120 characters. One that can't be carved readably is refused with exit code 2.
 
 ## What's proved
-These are about the record of cuts and pressings that both the block and the sign are drawn from
-(src/block.stet). Drawing that record is only tested.
+About the record of cuts and pressings (src/block.stet):
 - A point of the block that's been carved away stays carved away.
 - Each impression inks exactly the mirror image of the lino that's left when it's pressed.
 - A later ink never lands where an earlier one didn't.
 
+About what's drawn from that record (src/sign.stet and src/lino.stet):
+- The sign's layers, which both the cartoon and `--sign` draw, are one for each impression, in order.
+  Each inks exactly the mirror image of the lino that was left at its pressing.
+- A layer's SVG is the block's face, mirrored, through a mask that names that layer's cuts and no others.
+- The timing that puts a finished cut in the block's mask keeps it there until the block is renewed. At
+  each pressing, it has put in the same cuts as that layer has.
+
+The proofs stop there. They take on trust how SVG's masks work, and which points a cut's outline covers.
+Writing outlines as paths and timings as animations, drawing a cut that's under way, and putting the
+pieces together into a picture are only tested.
+
 ## What's checked on every run
 - Every animated value ends the loop as it began.
+- No cut or pressing starts before the last one has finished.
 
 ## What's only tested
-- Over many seeds, and names of several shapes: the name stays readable, each gag's mark shows in the
-  right ink, the duck stands only on lino and ends up on the comma, and the sign's inks are masked by
-  the same paths as the block.
-- In Chromium's pixels, for one name and seed: the sign equals the inked blocks mirrored and stacked,
-  no lino comes back, and neither the join nor the change of block shows. No other browser has been tried.
+The tests have their own SVG player and painter, so these need no browser. The painter samples a grid of
+points, and knows only straight-sided shapes, so it doesn't paint the duck or the printmaker. Over many
+seeds, and names of several shapes:
+- The sign, after each pressing and from `--sign`, is the inked blocks of the moving cartoon, mirrored
+  and stacked.
+- No lino comes back in the moving cartoon, and there's lino under the duck whenever it's standing, up
+  to the comma. Both are looked at around the start, the middle and the end of each cut.
+- Nothing in sight jumps at the join or at the change of block.
+- An `--at` frame has the moving cartoon's values at that time, to within rounding, in any time around.
+- The name can be read off the painted sign, by dot-matrix pictures that are kept apart from the font.
+  A letter may have one dot of 40 wrong, and the bitten one three. Accents aren't read there, but at
+  least half of each of their strokes has to be dark.
+- In the story, each gag's mark shows in the right ink, and the gouge is at each cut as it's made.
+- A seed repeats its cartoon, and the next seed moves the duck differently.
+
+For every character, accent and palette:
+- Each character and accent fits its picture in every style. No plain character fits another's, or fits
+  its own with a stroke missing. O and 0 share a picture, and a slanted comma below may pass as a cedilla.
+- The inks go from light to dark. The dark one has a WCAG contrast of at least 4.5 with the paper, the
+  yellow and the orange, and at least 3 with the letters' shading.
+
+In Chromium's pixels, for one name and seed, and only if Chromium is installed: both signs equal the inked
+blocks mirrored and stacked, no lino comes back, neither the join nor the change of block shows, and eight
+`--at` frames match the cartoon. No other browser has been tried.
 
 ## Where things are
 - design.stet, lettering.stet, font.stet and figures.stet make the shapes, which trace.stet outlines.
 - casting.stet picks a seed's gags. story.stet and its parts stage them, as cuts and as tracks of movement.
 - cartoon.stet draws the story, and reel.stet writes the tracks as SVG animation.
+- For tests, player.tests plays an SVG, painter.tests paints it, and reader.tests reads letters by the
+  pictures in specimens.txt. A new character in alphabet.txt needs a picture there.
