@@ -16,6 +16,9 @@ test read_back {
 
 expect read_back("Jo´s") == "JO'S"
 expect read_back("9½") fails NoGlyph { text: "½" }
+expect read_back("Padaria 1º de Maio") fails NoGlyph { text: "º" }
+expect read_back("Studio 10²") fails NoGlyph { text: "²" }
+expect read_back("Joe™") fails NoGlyph { text: "™" }
 expect read_back("") fails Unreadable.no_letters
 expect read_back(" ?! ") fails Unreadable.no_letters
 expect read_back("ʼʻ") fails Unreadable.no_letters
