@@ -70,3 +70,40 @@ test read_letter {
   "—" => ["-"]
   "•" => ["·"]
 }
+
+fn spelling(typed: Str) -> Text { glyphs(typed, Style {}).map(found => found.text).join("") }
+
+// These read the same when they're spelled out in plain capitals.
+test spelling {
+  "ĳĲŀĿŉſẛﬀﬁﬂﬃﬄﬅﬆ" => "IJIJL·L·ʼNSṠFFFIFLFFIFFLSTST"
+  "ǄǅǆǇǈǉǊǋǌǱǲǳ"   => "DŽDŽDŽLJLJLJNJNJNJDZDZDZ"
+  "Ⅳⅻ№℅₨"          => "IVXIINOC/ORS"
+  "‑․‥…‼⁇⁈⁉´"      => "‐......!!???!!?'"
+  "Ｂｏ（１）￡"   => "BO(1)£"
+  "𝐁𝐨𝟏ℬℓ"          => "BO1BL"
+}
+
+table may_be_respelled(character: Char) -> Bool {
+  'Ĳ'..='ĳ' or 'Ŀ'..='ŀ' or 'Ǆ'..='ǌ' or 'Ǳ'..='ǳ' or 'ﬀ'..='ﬆ' => true  // two letters in one
+  'Ⅰ'..='ⅿ' or '№' or '℅' or '₨'              => true                    // numerals and short words
+  '‑' or '․'..='…' or '‼' or '⁇'..='⁉' or '´' => true                    // punctuation
+  '︐'..='﹫' or '！'..='￡'                  => true                    // East Asian widths
+  '𝐀'..='𝟿' or '\u{1fbf0}'..='\u{1fbf9}'      => true                    // fancy typefaces
+  'ℂ' or 'ℊ'..='ℕ' or 'ℙ'..='ℝ' or 'ℤ'..='ℹ' or 'ⅅ'..='ⅉ' => true        // and their odd letters
+  else                                        => false
+}
+
+test "any other character in Unicode is carved as its own capital, or refused" {
+  set_time_limit(120s)
+  var changed = ""
+  for code in 0..=0x10ffff {
+    character = Char.of(u32(code)) else continue
+    if unicode.category(character) is :unassigned | :private_use { continue }
+
+    spelled = spelling("{character}") catch _ { continue }
+    is_itself = spelled == unicode.nfc(unicode.upper("{character}"))
+    if not is_itself and not may_be_respelled(character) { changed.push_char(character) }
+  }
+
+  expect changed == ""
+}
