@@ -19,6 +19,8 @@
 - The name is carved in capitals. It breaks at spaces and hyphens, and inside a word only if nothing
   else fits. A name is too long if its capitals would be under a twentieth of the block's height.
   Serifs take more room, so a name at the very limit may fit with one seed and not with another.
+- Ligatures, Roman numerals and letters in fancy typefaces are spelled out in plain capitals. Raised,
+  lowered and circled characters, such as º, ² and ™, are refused, since full size would change the name.
 - A name needs at least one letter or digit, since the duck has to hide behind one. No kind of
   apostrophe counts as a letter.
 - Every chase has the duck's portrait, the swipes, the wing, the three feet, the bite and one

@@ -101,13 +101,27 @@ fn glyph(grapheme: Str, style: Style) -> Glyph? {
   Glyph { text: unicode.nfc(grapheme), strokes }
 }
 
+// Whether a character reads the same in plain letters, as "ﬁ" does. One that's raised, lowered or
+// framed doesn't: "1º" isn't "1O", and "10²" isn't "102".
+fn has_plain_spelling(character: Char) -> Bool {
+  match unicode.category(character) {
+    :uppercase_letter | :lowercase_letter | :titlecase_letter => true
+    :decimal_number | :letter_number => true
+    :dash_punctuation | :other_punctuation | :currency_symbol => true
+    else => character is '！'..='～' | '№' | '℅'
+  }
+}
+
+fn spelled_out(typed: Str) -> Text {
+  if typed == "´" { return "'" }  // People type this accent for an apostrophe.
+  if has_plain_spelling(typed.char_list()[0]) { unicode.nfkc(typed) } else { typed }
+}
+
 // The glyphs for a word, in capitals. One character may need several, as "ß" does.
 pub fn glyphs(word: Str, style: Style) -> List<Glyph> {
   var found = List<Glyph>()
   for typed in unicode.graphemes(word) {
-    // NFKC would make an accent of "´", which people type for an apostrophe.
-    capitals = unicode.upper(unicode.nfkc(typed.replace("´", "'")))
-    for grapheme in unicode.graphemes(capitals) {
+    for grapheme in unicode.graphemes(unicode.upper(spelled_out(typed))) {
       found.push(glyph(grapheme, style) else fail NoGlyph { text: typed })
     }
   }

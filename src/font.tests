@@ -85,11 +85,11 @@ test spelling {
 
 table may_be_respelled(character: Char) -> Bool {
   'Ĳ'..='ĳ' or 'Ŀ'..='ŀ' or 'Ǆ'..='ǌ' or 'Ǳ'..='ǳ' or 'ﬀ'..='ﬆ' => true  // two letters in one
-  'Ⅰ'..='ⅿ' or '№' or '℅' or '₨'              => true                    // numerals and short words
-  '‑' or '․'..='…' or '‼' or '⁇'..='⁉' or '´' => true                    // punctuation
-  '︐'..='﹫' or '！'..='￡'                  => true                    // East Asian widths
-  '𝐀'..='𝟿' or '\u{1fbf0}'..='\u{1fbf9}'      => true                    // fancy typefaces
-  'ℂ' or 'ℊ'..='ℕ' or 'ℙ'..='ℝ' or 'ℤ'..='ℹ' or 'ⅅ'..='ⅉ' => true        // and their odd letters
+  'Ⅰ'..='ⅿ' or '№' or '℅' or '₨'              => true  // numerals and short words
+  '‑' or '․'..='…' or '‼' or '⁇'..='⁉' or '´' => true  // punctuation
+  '︐'..='﹫' or '！'..='￡'                  => true  // East Asian widths
+  '𝐀'..='𝟿' or '\u{1ccf0}'..='\u{1ccf9}' or '\u{1fbf0}'..='\u{1fbf9}' => true  // fancy typefaces
+  'ℂ' or 'ℊ'..='ℕ' or 'ℙ'..='ℝ' or 'ℤ'..='ℹ' or 'ⅅ'..='ⅉ' => true  // and their odd letters
   else                                        => false
 }
 
