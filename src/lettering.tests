@@ -15,6 +15,9 @@ test read_back {
 }
 
 expect read_back("Jo´s") == "JO'S"
+expect read_back("Phở") == "PHỞ"
+expect read_back("Ħobż") == "ĦOBŻ"
+expect read_back("GROẞ") == "GROSS"
 expect read_back("9½") fails NoGlyph { text: "½" }
 expect read_back("Padaria 1º de Maio") fails NoGlyph { text: "º" }
 expect read_back("Studio 10²") fails NoGlyph { text: "²" }
