@@ -107,3 +107,50 @@ test "any other character in Unicode is carved as its own capital, or refused" {
 
   expect changed == ""
 }
+
+// The letters that each has beyond A to Z.
+table Language | letters: Str {
+  albanian     | "çë"
+  azerbaijani  | "çəğİöşü"
+  croatian     | "čćđšž"
+  czech        | "áčďéěíňóřšťúůýž"
+  danish       | "æøå"
+  estonian     | "šžõäöü"
+  french       | "àâæçéèêëîïôœùûüÿ"
+  german       | "äöüßẞ"
+  hungarian    | "áéíóöőúüű"
+  icelandic    | "áðéíóúýþæö"
+  italian      | "àèéìòù"
+  latvian      | "āčēģīķļņšūž"
+  lithuanian   | "ąčęėįšųūž"
+  maltese      | "ċġħż"
+  polish       | "ąćęłńóśźż"
+  portuguese   | "áâãàçéêíóôõú"
+  romanian     | "ăâîșț"
+  slovak       | "áäčďéíĺľňóôŕšťúýž"
+  spanish      | "áéíñóúü"
+  turkish      | "çğİöşü"
+  vietnamese   | "àảãáạăằẳẵắặâầẩẫấậđèẻẽéẹêềểễếệìỉĩíịòỏõóọôồổỗốộơờởỡớợùủũúụưừửữứựỳỷỹýỵ"
+  welsh        | "âêîôûŵŷẁẃẅỳ"
+}
+
+fn strokes_of(typed: Str) -> List<List<Nib>> {
+  glyphs(typed, Style {}).flat_map(found => found.strokes)
+}
+
+test "each letter of a language is carved however it's typed, and unlike its other letters" {
+  language = each(Language.all)
+  alphabet_letters = "abcdefghijklmnopqrstuvwxyz{language.letters}".chars.map(one => "{one}")
+  refused = alphabet_letters.filter(letter => (strokes_of(letter) catch _ { [] }).is_empty())
+  expect refused == []
+
+  carvings = alphabet_letters.map(letter => strokes_of(letter))
+  for at, letter in alphabet_letters {
+    expect strokes_of(unicode.upper(letter)) == carvings[at]
+    expect strokes_of(unicode.nfd(letter)) == carvings[at]
+    for other in 0..at {
+      is_same_letter = unicode.fold_full(alphabet_letters[other]) == unicode.fold_full(letter)
+      expect (carvings[other] == carvings[at]) == is_same_letter
+    }
+  }
+}
