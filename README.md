@@ -12,8 +12,9 @@ print. A loop lasts about 75 seconds. It needs no script or font, so it plays in
     out/hold-still-duck "Fish & Chips" --seed 6 --at 21.5s -o frame.svg
 
 The seed, which is 1 unless you give one, picks the gags and their order, the palette, the lettering
-and the motto. A name can have Latin letters with accents, digits and common punctuation, up to about
-120 characters. One that can't be carved readably is refused with exit code 2.
+and the motto. A name can have the Latin letters and accents of most European languages, Turkish and
+Vietnamese, digits, and `& . , ' " ! ? ¡ ¿ : ; - · _ = + / ( ) * # % @ $ £ €`. It can be about 120
+characters long, or less with many accents. One that can't be carved readably is refused with exit code 2.
 
 ## What's proved
 About the record of cuts and pressings (src/block.stet):
@@ -55,6 +56,8 @@ seeds, and names of several shapes:
 For every character, accent and palette:
 - Each character and accent fits its picture in every style. No plain character fits another's, or fits
   its own with a stroke missing. O and 0 share a picture, and a slanted comma below may pass as a cedilla.
+- The alphabets of 22 languages can be carved. Every character in Unicode is carved as its own capital
+  or refused, apart from a list of those that read the same when they're spelled out.
 - The inks go from light to dark. The dark one has a WCAG contrast of at least 4.5 with the paper, the
   yellow and the orange, and at least 3 with the letters' shading.
 

@@ -31,6 +31,10 @@ Z 0.2,0.9 0.3,0 6,0 0,10 6,10 6.1,9
 Đ _0,0 _0,10 | 0,0 2.6,0 ~6.9,0 6.9,5 ~6.9,10 2.6,10 0,10 | *-2,5 *3,5
 Ð _0,0 _0,10 | 0,0 2.6,0 ~6.9,0 6.9,5 ~6.9,10 2.6,10 0,10 | *-2,5 *3,5
 Þ _0,0 _0,10 | 0,2.4 3,2.4 ~6.2,2.4 6.2,5 ~6.2,7.6 3,7.6 0,7.6
+Ħ _0,0 _0,10 | _6.6,0 _6.6,10 | 0,5.4 6.6,5.4 | *-2.2,2.1 *8.8,2.1
+Ə 0.6,1.6 ~1.6,0 3.7,0 ~7.4,0 7.4,5 ~7.4,10 3.7,10 ~0,10 0,5.2 7.4,5.2
+Ơ 3.8,0 ~0,0 0,5 ~0,10 3.8,10 ~7.6,10 7.6,5 ~7.6,0 3.8,0 | *7.4,2.8 ~10.9,2.8 *10.7,-1.2
+Ư _0,0 0,6.6 ~0,10 3.3,10 ~6.6,10 6.6,6.6 _6.6,0 | *6.8,3 ~10.9,3 *10.7,-1.2
 0 3.1,0 ~0,0 0,5 ~0,10 3.1,10 ~6.2,10 6.2,5 ~6.2,0 3.1,0
 1 0,2 2.6,0 _2.6,10
 2 0.1,2.2 ~0.4,0 3,0 ~5.7,0 5.7,2.6 ~5.7,4.6 0,10 6,10
@@ -75,6 +79,7 @@ U+0304 *-2,-2.9 *2,-2.9
 U+0306 *-1.9,-3.9 ~0,-1.4 *1.9,-3.9
 U+0307 0,-3.2 0,-3
 U+0308 -1.9,-3.2 -1.9,-3 | 1.9,-3.2 1.9,-3
+U+0309 *-1.4,-4.9 ~0.2,-6 *1.4,-5.1 ~2.2,-3.7 *0,-3.1 *0,-2.6
 U+030A *0,-1.7 ~-3,-3 *0,-4.4 ~3,-3 *0,-1.7
 U+030B *-0.4,-4 *-1.6,-2.7 | *2.4,-4 *1.2,-2.7
 U+030C *-1.9,-3.9 *0,-2.6 *1.9,-3.9

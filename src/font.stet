@@ -78,13 +78,22 @@ table plain(character: Char) -> Char {
   else                            => character
 }
 
+const horn = '\u{31b}'
+
 // The glyph for one capital, digit or mark, with its accents.
 fn glyph(grapheme: Str, style: Style) -> Glyph? {
   characters = unicode.nfd(grapheme).char_list()
-  body = try drawn("{plain(characters[0])}", style)
+  letter = "{plain(characters[0])}"
+  body = try drawn(letter, style)
 
   var strokes = body.strokes, stacked = 0.0
-  for accent in characters[1..] {
+  for number, accent in characters[1..] {
+    // A horn is drawn as part of its letter, and the other accents are centered without it.
+    if number == 0 and accent == horn {
+      strokes = (try drawn(unicode.nfc("{letter}{horn}"), style)).strokes
+      continue
+    }
+
     mark = try drawn("U+{Int(accent).hex(4).upper_ascii()}", style)
 
     // A second accent above the letter goes on top of the first.
@@ -113,7 +122,8 @@ fn has_plain_spelling(character: Char) -> Bool {
 }
 
 fn spelled_out(typed: Str) -> Text {
-  if typed == "´" { return "'" }  // People type this accent for an apostrophe.
+  if typed == "´" { return "'" }   // People type this accent for an apostrophe.
+  if typed == "ẞ" { return "SS" }  // This is how "ß" comes out in capitals.
   if has_plain_spelling(typed.char_list()[0]) { unicode.nfkc(typed) } else { typed }
 }
 

@@ -84,7 +84,7 @@ test spelling {
 }
 
 table may_be_respelled(character: Char) -> Bool {
-  'Ĳ'..='ĳ' or 'Ŀ'..='ŀ' or 'Ǆ'..='ǌ' or 'Ǳ'..='ǳ' or 'ﬀ'..='ﬆ' => true  // two letters in one
+  'ẞ' or 'Ĳ'..='ĳ' or 'Ŀ'..='ŀ' or 'Ǆ'..='ǌ' or 'Ǳ'..='ǳ' or 'ﬀ'..='ﬆ' => true  // two letters in one
   'Ⅰ'..='ⅿ' or '№' or '℅' or '₨'              => true  // numerals and short words
   '‑' or '․'..='…' or '‼' or '⁇'..='⁉' or '´' => true  // punctuation
   '︐'..='﹫' or '！'..='￡'                  => true  // East Asian widths

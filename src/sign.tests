@@ -46,6 +46,15 @@ fn Scan.misses(self, character: Char, set: Glyph) -> Int {
   min(counts[0], counts[1])
 }
 
+// The character whose picture this one is read by, which leaves out any accent.
+fn pictured(character: Char) -> Char {
+  if every_character().has(character) {
+    character
+  } else {
+    unicode.nfd("{character}").char_list()[0]
+  }
+}
+
 // Paints the sign, and reads the name off it as a passer-by would.
 fn expect_to_read(name: Str, seed: u64) {
   staged = story.stage(name, seed)
@@ -62,8 +71,7 @@ fn expect_to_read(name: Str, seed: u64) {
   pixels = printed.paint(printed.root.children, grid, 0).pixels
   scan = Scan { grid, pixels, dark: Pixel.of(staged.design.palette.dark) }
 
-  typed = unicode.graphemes(unicode.upper(name.replace(" ", "")))
-    .map(one => unicode.nfd(one).char_list()[0])
+  typed = unicode.upper(name.replace(" ", "")).chars.map(one => pictured(one))
   glyphs = lettering.glyphs()
   expect glyphs.size == typed.size
 
@@ -89,7 +97,7 @@ test "every character can be read off the sign, even when it's small" {
   )
 }
 
-type Letter = Int where 0 <= it < 43
+type Letter = Int where 0 <= it < 47
 
 test "a letter can be read with a bite out of it" (letter: Letter, seed: u64) {
   expect_to_read(

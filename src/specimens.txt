@@ -48,15 +48,15 @@ Y       Z       Æ       Œ       Ø       Ł       ĐÐ      Þ       1       2
 ..#..   .###+   ..#..   ..#..   .....   .....   #####   .....   .....   ##...   ..#+.   .##..
 .....   .....   .....   .+#..   .....   .....   +++++   .....   .....   .....   .....   .....
 
-*       #       %       @       $       £       €
-..#..   .#.+.   +...+   .###.   .###.   .+##+   .+##+
-+###+   .#.#.   #..#.   +...+   #+#+#   .#+.#   .#+.+
-+###+   +###+   +.+#.   ++##+   ###..   .#+..   +###.
-.+#..   .#.#.   ..#..   #+++#   .###.   +###.   .#...
-.....   +###+   .#+.+   ++##+   ..###   .#+..   +###.
-.....   .#.#.   .#..#   +....   #+#+#   .#...   .#+.+
-.....   .+.#.   +...+   .###.   .###.   +####   .+###
-.....   .....   .....   .....   ..#..   .....   .....
+*       #       %       @       $       £       €       Ħ       Ə       Ơ       Ư
+..#..   .#.+.   +...+   .###.   .###.   .+##+   .+##+   .#.#.   .###.   .##+#   #.+##
++###+   .#.#.   #..#.   +...+   #+#+#   .#+.#   .#+.+   +###+   #+.+#   +.+#+   #.+#+
++###+   +###+   +.+#.   ++##+   ###..   .#+..   +###.   .#.#.   ....#   #..#.   #.+#.
+.+#..   .#.#.   ..#..   #+++#   .###.   +###.   .#...   .###.   #####   #..#.   #.+#.
+.....   +###+   .#+.+   ++##+   ..###   .#+..   +###.   .#+#.   #...#   #..#.   #.+#.
+.....   .#.#.   .#..#   +....   #+#+#   .#...   .#+.+   .#.#.   ++.++   +.+#.   #.##.
+.....   .+.#.   +...+   .###.   .###.   +####   .+###   .#.#.   .###.   .##+.   .##..
+.....   .....   .....   .....   ..#..   .....   .....   .....   .....   .....   .....
 
 U+0300  U+0301  U+0302  U+0303  U+0304  U+0306  U+0307  U+0308  U+030A  U+030B  U+030C
 +#...   ...#+   .+#..   .#+.#   .....   #+.+#   ..+..   +...+   .###.   .+#.#   #+.+#
@@ -66,10 +66,10 @@ U+0300  U+0301  U+0302  U+0303  U+0304  U+0306  U+0307  U+0308  U+030A  U+030B  
 .....   .....   .....   .....   .....   .....   .....   .....   .....   .....   .....
 .....   .....   .....   .....   .....   .....   .....   .....   .....   .....   .....
 
-U+0323  U+0326  U+0327  U+0328
-.....   .....   .....   .....
-.....   .....   .....   .....
-.....   .....   .....   .....
-..#..   ..#+.   ..#+.   ...+#
-.###.   .+#..   .++#.   ...##
-.+#+.   .+#..   .##..   ....+
+U+0309  U+0323  U+0326  U+0327  U+0328
+.++##   .....   .....   .....   .....
+..##+   .....   .....   .....   .....
+..#..   .....   .....   .....   .....
+.....   ..#..   ..#+.   ..#+.   ...+#
+.....   .###.   .+#..   .++#.   ...##
+.....   .+#+.   .+#..   .##..   ....+

@@ -86,7 +86,7 @@ test "the name is readable on the finished sign" (shop: Shop, seed: u64) {
 
 // With this seed's slanted serifs, the gleam and the bite once left too little of an "I".
 test "every letter and digit survives being the one that's bitten" {
-  letters = "ABCDEFGHIJKLMNOPQRSTUVWXYZ0123456789ÉÎ".char_list()
+  letters = "ABCDEFGHIJKLMNOPQRSTUVWXYZ0123456789ÉÎØĦƏƠƯỞỬ".char_list()
   expect_readable("{letters[each(0..letters.size)]}", 66400605)
 }
 
