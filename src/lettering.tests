@@ -33,6 +33,16 @@ test "a word is split only if nothing else fits" {
   expect read_back("Llanfairpwllgwyngyllgogerychwyrndrobwllllantysiliogogogoch").contains("/")
 }
 
+test "a hyphen from a word processor is as good a place to break as a typed one" {
+  typed = "Stratford-upon-Avon-and-Henley-in-Arden"
+  expect read_back(typed.replace("-", "‐")).replace("‐", "-") == read_back(typed)
+}
+
+test "a word that fits isn't split just because another one has to be" {
+  expect read_back("Donaudampfschifffahrtsgesellschaft Oberammergauerkonditorei")
+    .contains("OBERAMMERGAUERKONDITOREI")
+}
+
 table Word | text: Str {
   short    | "I"
   wide     | "WWW"
