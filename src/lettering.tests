@@ -83,3 +83,25 @@ test "every letter is set in order, inside the area and clear of the others" (
     }
   }
 }
+
+table Joint | text: Str {
+  space     | " "
+  hyphen    | "-"
+  typeset   | "‐"
+  en_dash   | "–"
+  em_dash   | "—"
+}
+
+data Piece { length: Length, joint: Joint }
+type Length = Int where 1 <= it <= 45
+type Pieces = List<Piece> where 1 <= it.size <= 4
+
+test "a word is split only if it can't be set whole even by itself" (pieces: Pieces) {
+  // Each word has a letter of its own, by which to find it again.
+  words = List.filled_by(pieces.size, at => ["H", "N", "U", "D"][at].repeat(pieces[at].length))
+  name = List.filled_by(pieces.size, at => words[at] + pieces[at].joint.text)
+  lines = read_back(name.join("")) catch Unreadable(:too_long) { return }
+  for at, word in words {
+    expect lines.contains(word) or read_back(name[at]).contains("/")
+  }
+}
