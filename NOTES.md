@@ -16,8 +16,8 @@
 6. The same name and seed give the same cartoon, and another seed gives another chase.
 
 ## Other rules
-- The name is carved in capitals. It breaks at spaces and hyphens, and inside a word only if nothing
-  else fits. A name is too long if its capitals would be under a twentieth of the block's height.
+- The name is carved in capitals. It breaks at spaces, hyphens and dashes, but not after a minus sign,
+  and inside a word only if that word is too long for any line. A name is too long if its capitals would be under a twentieth of the block's height.
   Serifs take more room, so a name at the very limit may fit with one seed and not with another.
 - Ligatures, Roman numerals and letters in fancy typefaces are spelled out in plain capitals. Raised,
   lowered and circled characters, such as º, ² and ™, are refused, since full size would change the name.

@@ -147,6 +147,8 @@ pub fn Glyph.is_letter_or_digit(self) -> Bool {
   @text.char_list().any(character => unicode.is_letter(plain(character)) or character.is_digit())
 }
 
+pub fn Glyph.is_dash(self) -> Bool { plain(@text.char_list()[0]) == '-' }
+
 pub fn Glyph.bounds(self) -> Rect {
   var bounds = nowhere
   for nib in @nibs() { bounds = bounds.joined(nib.bounds()) }

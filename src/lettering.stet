@@ -38,17 +38,21 @@ pub fn Lettering.bounds(self) -> Rect {
   bounds
 }
 
-// A glyph in its place on one endless line.
-data Sort { glyph: Glyph, bounds: Rect, starts_word: Bool }
+// A glyph in its place on one endless line. A word ends at a space, or after a hyphen or dash.
+data Sort { glyph: Glyph, bounds: Rect, ends_word: Bool, may_split: Bool = false }
 
 fn set_on_one_line(text: Str, style: Style) -> List<Sort> {
   var sorts = List<Sort>()
   for word in unicode.words(text) {
-    for at, glyph in font.glyphs(word, style) {
+    glyphs = font.glyphs(word, style)
+    for at, glyph in glyphs {
       gap = if at == 0 { word_gap } else { letter_gap }
       x = if sorts.last() is some(before) { before.glyph.advance_to(glyph) + gap } else { 0.0 }
       placed = glyph.placed(Placement { at: point(x, 0) })
-      sorts.push(Sort { bounds: placed.bounds(), glyph: placed, starts_word: at == 0 })
+
+      // A dash at the start of a word is a minus sign.
+      ends_word = at == glyphs.size - 1 or (at > 0 and glyph.is_dash())
+      sorts.push(Sort { bounds: placed.bounds(), glyph: placed, ends_word })
     }
   }
 
@@ -61,24 +65,36 @@ fn extent(sorts: [Sort]) -> Rect {
   bounds
 }
 
+// The most that a line can hold at this scale, in the font's units.
+fn line_width(area: Rect, scale: F64) -> F64 { area.width() / (scale * narrowest) }
+
+// A word may be split only if it's too wide for a line at any size.
+fn mark_long_words(edit sorts: List<Sort>, area: Rect) {
+  longest = line_width(area, smallest_capital / capital_height)
+  var start = 0
+  for end in 1..=sorts.size {
+    if not sorts[end - 1].ends_word { continue }
+
+    is_long = extent(sorts[start..end]).width() > longest
+    for at in start..end { sorts[at].may_split = is_long }
+    start = end
+  }
+}
+
 // The sorts from `start` up to `end`.
 data Line { start: Size, end: Size }
 
 // Fills each line in turn. Returns none if something that can't be split is wider than a line.
-fn wrap(sorts: [Sort], width: F64, splits_words: Bool) -> List<Line>? {
+fn wrap(sorts: [Sort], width: F64) -> List<Line>? {
   var lines = List<Line>(), start: Size = 0
   while start < sorts.size {
     var end = start, fitting = start
     while fitting < sorts.size and sorts[fitting].bounds.right - sorts[start].bounds.left <= width {
+      if sorts[fitting].ends_word { end = fitting + 1 }
       fitting += 1
-      if fitting == sorts.size
-          or sorts[fitting].starts_word
-          or sorts[fitting - 1].glyph.text == "-" {
-        end = fitting
-      }
     }
 
-    if end == start and splits_words { end = fitting }
+    if end == start and sorts[start].may_split { end = fitting }
     if end == start { return none }
     lines.push(Line { start, end })
     start = end
@@ -97,12 +113,12 @@ fn height(sorts: [Sort], lines: [Line]) -> F64 {
 }
 
 // The lines at this scale, made as even as they can be, or none if they don't fit.
-fn lines_that_fit(sorts: [Sort], area: Rect, scale: F64, splits_words: Bool) -> List<Line>? {
-  var width = area.width() / (scale * narrowest)
-  var lines = try wrap(sorts, width, splits_words)
+fn lines_that_fit(sorts: [Sort], area: Rect, scale: F64) -> List<Line>? {
+  var width = line_width(area, scale)
+  var lines = try wrap(sorts, width)
   if height(sorts, lines) * scale > area.height() { return none }
 
-  while wrap(sorts, width - 4, splits_words) is some(evener) and evener.size == lines.size {
+  while wrap(sorts, width - 4) is some(evener) and evener.size == lines.size {
     if height(sorts, evener) * scale <= area.height() { lines = evener }
     width -= 4
   }
@@ -128,19 +144,18 @@ fn centered(sorts: [Sort], lines: [Line], area: Rect, scale: F64) -> Lettering {
 }
 
 pub fn fit(name: Str, style: Style, area: Rect) -> Lettering {
-  sorts = set_on_one_line(name, style)
+  var sorts = set_on_one_line(name, style)
   if not sorts.any(sort => sort.glyph.is_letter_or_digit()) { fail Unreadable.no_letters }
 
-  for splits_words in [false, true] {
-    var size = largest_capital
-    while size >= smallest_capital {
-      scale = size / capital_height
-      if lines_that_fit(sorts, area, scale, splits_words) is some(lines) {
-        return centered(sorts, lines, area, scale)
-      }
-
-      size -= 1
+  mark_long_words(edit sorts, area)
+  var size = largest_capital
+  while size >= smallest_capital {
+    scale = size / capital_height
+    if lines_that_fit(sorts, area, scale) is some(lines) {
+      return centered(sorts, lines, area, scale)
     }
+
+    size -= 1
   }
 
   fail Unreadable.too_long

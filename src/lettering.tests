@@ -38,6 +38,10 @@ test "a hyphen from a word processor is as good a place to break as a typed one"
   expect read_back(typed.replace("-", "‐")).replace("‐", "-") == read_back(typed)
 }
 
+test "a minus sign stays with its number" {
+  expect read_back("{"I".repeat(each(1..30))} -4000000000").contains("-4000000000")
+}
+
 test "a word that fits isn't split just because another one has to be" {
   expect read_back("Donaudampfschifffahrtsgesellschaft Oberammergauerkonditorei")
     .contains("OBERAMMERGAUERKONDITOREI")
