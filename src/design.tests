@@ -1,4 +1,5 @@
 import colors
+import ./lettering { Unreadable }
 import ./sign
 
 // Relative luminance and contrast are as WCAG 2 defines them.
@@ -30,4 +31,17 @@ test "the dark ink stands out from every color that can be next to the name" {
   }
 
   expect contrast(palette.deep, palette.dark) >= 3  // This is only the letters' shading.
+}
+
+fn is_accepted(name: Str, seed: u64) -> Bool {
+  var rng = random.new(seed)
+  _ = design(name, edit rng) catch Unreadable(:too_long) { return false }
+  true
+}
+
+test "a name of about 120 characters is accepted, even by a seed that likes serifs" {
+  name = "Crêperie et Pâtisserie Française de la Vallée Enchantée, Spécialités Régionales "
+    + "à Emporter Depuis Très Longtemps Déjà"
+  expect is_accepted(name, 2)
+  expect is_accepted(name, 1)
 }
