@@ -45,3 +45,14 @@ test "a name of about 120 characters is accepted, even by a seed that likes seri
   expect is_accepted(name, 2)
   expect is_accepted(name, 1)
 }
+
+test "the longest name that one seed accepts is the longest for every seed" {
+  word = each("Quack ", "Café ", "Illicit ", "L'Y ", "Phở ", "W")
+  var count = 1
+  while is_accepted(word.repeat(count + 1), 1) { count += 1 }
+
+  for seed in 2..=16 {
+    expect is_accepted(word.repeat(count), u64(seed))
+    expect not is_accepted(word.repeat(count + 1), u64(seed))
+  }
+}
