@@ -17,8 +17,10 @@
 
 ## Other rules
 - The name is carved in capitals. It breaks at spaces, hyphens and dashes, but not after a minus sign,
-  and inside a word only if that word is too long for any line. A name is too long if its capitals would be under a twentieth of the block's height.
-  Serifs take more room, so a name at the very limit may fit with one seed and not with another.
+  and inside a word only if that word is too long for any line.
+- A name is too long if its capitals would be under a twentieth of the block's height in every style of
+  lettering. One that's too long only in the seed's style gets another, so the limit is the same for
+  every seed.
 - Ligatures, Roman numerals and letters in fancy typefaces are spelled out in plain capitals. Raised,
   lowered and circled characters, such as º, ² and ™, are refused, since full size would change the name.
 - A name needs at least one letter or digit, since the duck has to hide behind one. No kind of

@@ -8,7 +8,7 @@ import random { Rng }
 import ./block { face }
 import ./font { Style }
 import ./geometry { Point, Rect, bezier, curve, mix, point, polar }
-import ./lettering { Lettering, caption }
+import ./lettering { Lettering, Unreadable, caption }
 import ./shape { Placement, Shape, disc, polygon, rectangle, sliver, stroke, union }
 
 pub const rounds = 4
@@ -158,10 +158,19 @@ fn gleams(name: Lettering) -> Shape {
   core.minus(core.moved(point(-1, 1) * (name.size * 0.022)))
 }
 
+// Some styles take more room than others. A name that doesn't fit in the seed's own gets another.
+fn set_name(name: Str, chosen: Style) -> Lettering {
+  for style in [chosen] + font.styles.filter(other => other != chosen) {
+    return lettering.fit(name, style, name_area) catch Unreadable(:too_long) { continue }
+  }
+
+  fail Unreadable.too_long
+}
+
 pub fn design(name: Str, edit rng: Rng) -> Design {
   palette = pick(edit rng, Palette.all)
-  style = Style { has_serifs: rng.chance(0.6), slant: pick(edit rng, [0.0, 0.0, 0.14]) }
-  backward = lettering.fit(name, style, name_area).placed(Placement { scale: point(-1, 1) })
+  style = Style { has_serifs: rng.chance(0.6), slant: pick(edit rng, [0.0, 0.0, font.italic]) }
+  backward = set_name(name, style).placed(Placement { scale: point(-1, 1) })
   letters = backward.shape()
   outlined = letters.grown(0.8 + backward.size * 0.016)
   shaded = extruded(outlined, backward.size * 0.075)

@@ -19,6 +19,15 @@ pub const capital_height = 10 + 2 * pen.y
 
 pub data Style { has_serifs: Bool = false, slant: F64 = 0 }
 
+pub const italic = 0.14
+
+pub const styles = [
+  Style {},
+  Style { has_serifs: true },
+  Style { slant: italic },
+  Style { has_serifs: true, slant: italic },
+]
+
 pub data Glyph { text: Text, strokes: List<List<Nib>> }
 
 pub data NoGlyph { text: Text }

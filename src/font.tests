@@ -1,13 +1,6 @@
 import ./reader { Frame, Specimen, accent_frame, letter_frame }
 import ./trace
 
-const styles = [
-  Style {},
-  Style { has_serifs: true },
-  Style { slant: 0.14 },
-  Style { has_serifs: true, slant: 0.14 },
-]
-
 fn carved(text: Str, style: Style = Style {}) -> Glyph {
   glyph(text, style) else panic("the font has it")
 }
