@@ -4,7 +4,13 @@
 - The spec's comma has to come from somewhere, and most names have none. So every sign gets a short
   motto under the name, such as "OPEN, MOSTLY", and the duck teeters on the motto's comma.
 - The spec doesn't say which alphabets a name may use. The letters are the program's own, so it
-  refuses a name that it can't carve, and doesn't print one with gaps in it.
+  refuses a name that it can't carve, and doesn't print one with gaps in it. Should it carve more? It
+  refuses º, ², ™, ®, °, « », [ ] and rarer Latin letters such as Ŋ, Ŧ and Ḏ.
+- A pasted name with a soft hyphen or a zero-width space is refused, and the message quotes a character
+  that can't be seen. Should those be dropped instead?
+- Near the longest names, the letters' white outline is dashed, the ring of Å nearly closes and Ő looks
+  like Õ. Is that readable enough? The alternative is a lower limit on a name's length.
+- O and 0 differ only in width, so "007" and "OO7" look much alike. Should zero have a mark?
 
 ## Rules that must always hold
 1. Lino that's been carved away never comes back during a printing.

@@ -51,6 +51,7 @@ seeds, and names of several shapes:
   A letter may have one dot of 40 wrong, and the bitten one three. Accents aren't read there, but at
   least half of each of their strokes has to be dark.
 - In the story, each gag's mark shows in the right ink, and the gouge is at each cut as it's made.
+- A word is split only if it's too long for a line, and the longest name that fits is the same for each seed.
 - A seed repeats its cartoon, and the next seed moves the duck differently.
 
 For every character, accent and palette:
