@@ -18,13 +18,17 @@ expect read_back("Jo´s") == "JO'S"
 expect read_back("Phở") == "PHỞ"
 expect read_back("Ħobż") == "ĦOBŻ"
 expect read_back("GROẞ") == "GROSS"
+expect read_back("Padaria 1º de Maio") == "PADARIA/1ºDEMAIO"
+expect read_back("Nº 5") == "Nº5"
+expect read_back("Mª José") == "MªJOSÉ"
+expect read_back("Café 360°") == "CAFÉ360°"
 expect read_back("9½") fails NoGlyph { text: "½" }
-expect read_back("Padaria 1º de Maio") fails NoGlyph { text: "º" }
 expect read_back("Studio 10²") fails NoGlyph { text: "²" }
 expect read_back("Joe™") fails NoGlyph { text: "™" }
 expect read_back("") fails Unreadable.no_letters
 expect read_back(" ?! ") fails Unreadable.no_letters
 expect read_back("ʼʻ") fails Unreadable.no_letters
+expect read_back("º ª °") fails Unreadable.no_letters
 expect read_back("Duck 鴨") fails NoGlyph { text: "鴨" }
 expect read_back("quack ".repeat(60)) fails Unreadable.too_long
 
