@@ -57,6 +57,23 @@ test "no character would pass with a stroke missing" {
   }
 }
 
+test "a raised mark is much smaller than O, A or 0, and its top is level with theirs" {
+  style = styles[each(0..styles.size)]
+  mark = carved(each("º", "ª", "°"), style).bounds()
+  capital = carved(each("O", "A", "0"), style).bounds()
+  expect mark.top.is_near(capital.top, 0.01)
+  expect mark.height() < capital.height() * 2 / 3
+  expect mark.width() < capital.width() * 3 / 4
+}
+
+test "a raised mark takes no accent" {
+  mark = each("º", "ª", "°")
+  for code in 0x300..=0x36f {
+    typed = "{mark}{Char.of(u32(code)) else panic("it's an accent")}"
+    expect glyphs(typed, Style {}) fails NoGlyph { .. }
+  }
+}
+
 test read_letter {
   "’" => ["'"]
   "”" => ["\""]

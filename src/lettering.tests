@@ -60,6 +60,7 @@ table Word | text: Str {
   first    | "ABCDEFGHIJKLM"
   second   | "NOPQRSTUVWXYZ"
   marks    | "(A&B,.!?)"
+  raised   | "1.ºLªT°A"
 }
 
 type Words = List<Word> where 1 <= it.size <= 5

@@ -32,9 +32,20 @@ pub data Frame { columns: List<F64>, rows: List<F64>, radius: F64 }
 
 fn skeleton(glyph: Glyph) -> Rect { Rect.around(glyph.nibs().map(nib => nib.at)) }
 
+// A raised mark is read by finer dots. The last row is where a full-size letter's foot would be.
+fn raised_frame(middle: F64) -> Frame {
+  Frame {
+    columns: [-2.0, -0.8, 0.0, 0.8, 2.0].map(x => middle + x),
+    rows: [-0.5, 0.6, 1.7, 2.7, 3.8, 5.1, 6.3, 9.5],
+    radius: 0.2,
+  }
+}
+
 // This takes only the place and the width from an upright glyph. Its last row is for a descender.
 pub fn letter_frame(upright: Glyph) -> Frame {
   (middle, width) = (skeleton(upright).center().x, skeleton(upright).width())
+  if upright.text is "º" | "ª" | "°" { return raised_frame(middle) }
+
   (inner, outer) = if width < 3.5 { (2.1, 4.2) } else { (width * 0.2, width / 2 + 0.7) }
   Frame {
     columns: [-outer, -inner, 0, inner, outer].map(x => middle + x),

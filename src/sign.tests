@@ -97,6 +97,10 @@ test "every character can be read off the sign, even when it's small" {
   )
 }
 
+test "raised marks can be read off the sign beside O, A and 0, from large to small" {
+  expect_to_read("OºAª0° ".repeat(each(1, 4, 20)), each(1, 2, 3, 4, 5, 6))
+}
+
 type Letter = Int where 0 <= it < 47
 
 test "a letter can be read with a bite out of it" (letter: Letter, seed: u64) {

@@ -58,6 +58,16 @@ Y       Z       Æ       Œ       Ø       Ł       ĐÐ      Þ       1       2
 .....   .+.#.   +...+   .###.   .###.   +####   .+###   .#.#.   .###.   .##+.   .##..
 .....   .....   .....   .....   ..#..   .....   .....   .....   .....   .....   .....
 
+º       ª       °
++###+   +###+   +###+
+#+.+#   +..+#   #+.+#
+#...#   +####   #...#
+#+.+#   #+.+#   #+.+#
++###+   +##+#   .+#+.
+.....   .....   .....
+#####   #####   .....
+.....   .....   .....
+
 U+0300  U+0301  U+0302  U+0303  U+0304  U+0306  U+0307  U+0308  U+030A  U+030B  U+030C
 +#...   ...#+   .+#..   .#+.#   .....   #+.+#   ..+..   +...+   .###.   .+#.#   #+.+#
 .##+.   .+##.   +#+#+   #####   #####   ##+##   .###.   ##.##   +#+#+   +#+#+   +#+#+

@@ -160,6 +160,26 @@ test "the bite is out of a letter, even if the name ends in an apostrophe that U
   expect bitten.map(glyph => glyph.text) == ["E"]
 }
 
+table Raised | text: Str {
+  masculine  | "º"
+  feminine   | "ª"
+  degree     | "°"
+}
+
+type Bitten = Char where it is 'A'..='Z' | '0'..='9'
+
+test "the bite is out of a letter or digit, and the raised marks around it print whole" (
+  before: Raised,
+  letter: Bitten,
+  after: Raised,
+  seed: u64,
+) {
+  story = stage("{before.text}{letter}{after.text}", seed)
+  shapes = story.design.name.glyphs().map(glyph => glyph.shape())
+  expect shapes.map(shape => share_with_inks(story, shape, 1) > 0) == [false, true, false]
+  expect [0, 2].map(at => share_with_inks(story, shapes[at], 4)) == [100, 100]
+}
+
 test "each gag leaves its mark in the ink that came before it" (shop: Shop, seed: u64) {
   story = stage(shop.title, seed)
   for act in story.cast.acts {
