@@ -16,7 +16,8 @@
 1. Lino that's been carved away never comes back during a printing.
 2. The sign is exactly the block's impressions, mirrored and stacked from light to dark. Nothing is
    on it that we didn't see cut.
-3. I can read my shop's name on the finished sign, whatever the duck got up to.
+3. I can read my shop's name on the finished sign, whatever the duck got up to. I can't mistake º, ª or °
+   for a full-size O, A or 0, in any style of lettering.
 4. I can't see where the loop joins.
 5. The duck never stands on lino that isn't there, and it ends up on the comma.
 6. The same name and seed give the same cartoon, and another seed gives another chase.
@@ -27,10 +28,12 @@
 - A name is too long if its capitals would be under a twentieth of the block's height in every style of
   lettering. One that's too long only in the seed's style gets another, so the limit is the same for
   every seed.
-- Ligatures, Roman numerals and letters in fancy typefaces are spelled out in plain capitals. Raised,
-  lowered and circled characters, such as º, ² and ™, are refused, since full size would change the name.
-- A name needs at least one letter or digit, since the duck has to hide behind one. No kind of
-  apostrophe counts as a letter.
+- º, ª and ° are carved small, with their tops level with the capitals'. º and ª have a bar under them,
+  and ° has none. One with an accent is refused.
+- Ligatures, Roman numerals and letters in fancy typefaces are spelled out in plain capitals. Other raised,
+  lowered and circled characters, such as ², ₂, ™ and ®, are refused, since full size would change the name.
+- A name needs at least one letter or digit, since the duck has to hide behind one, and only those are
+  bitten. º, ª and ° don't count, and nor does any kind of apostrophe.
 - Every chase has the duck's portrait, the swipes, the wing, the three feet, the bite and one
   flattening, and two more gags out of five. The first two inks are always a yellow and an orange.
 - The duck itself never prints, even when it's under the sheet. Only what's cut from the block does.

@@ -13,7 +13,7 @@ print. A loop lasts about 75 seconds. It needs no script or font, so it plays in
 
 The seed, which is 1 unless you give one, picks the gags and their order, the palette, the lettering
 and the motto. A name can have the Latin letters and accents of most European languages, Turkish and
-Vietnamese, digits, and `& . , ' " ! ? ¡ ¿ : ; - · _ = + / ( ) * # % @ $ £ €`. It can be about 120
+Vietnamese, digits, and `& . , ' " ! ? ¡ ¿ : ; - · _ = + / ( ) * # % @ $ £ € º ª °`. It can be about 120
 characters long, or less with many accents. One that can't be carved readably is refused with exit code 2.
 
 ## What's proved

@@ -71,6 +71,9 @@ _ 0,10.6 5,10.6
 $ 5.7,2 ~4.9,0.7 3,0.7 ~0.2,0.7 0.2,2.7 ~0.2,4.3 3,4.9 ~6,5.6 6,7.2 ~6,9.3 3,9.3 ~0.8,9.3 0,8 | *3,-1.4 *3,11.4
 £ 6,1.4 ~5.4,0 3.8,0 ~1.4,0 1.4,3 1.4,7 0.2,10 6.4,10 | *-0.8,5.2 *4.4,5.2
 € 7.2,1 ~6.4,0 4.7,0 ~1,0 1,5 ~1,10 4.7,10 ~6.4,10 7.2,9 | *-1,3.8 *5,3.8 | *-1,6.3 *4.6,6.3
+º ^2,-0.5 ~0,-0.5 ^0,1.7 ~0,3.9 ^2,3.9 ~4,3.9 ^4,1.7 ~4,-0.5 ^2,-0.5 | ^0,6.3 ^4,6.3
+ª ^0.5,-0.3 ~1.1,-0.5 ^2,-0.5 ~4,-0.5 ^4,1.2 ^4,3.9 | ^4,1.6 ^1.8,1.6 ~0,1.6 ^0,2.8 ~0,3.9 ^1.4,3.9 ~3,3.9 ^4,3 | ^0,6.3 ^4,6.3
+° ^1.9,-0.5 ~0,-0.5 ^0,1.5 ~0,3.5 ^1.9,3.5 ~3.8,3.5 ^3.8,1.5 ~3.8,-0.5 ^1.9,-0.5
 U+0300 *-1.2,-3.9 *0.8,-2.7
 U+0301 *1.2,-3.9 *-0.8,-2.7
 U+0302 *-1.9,-2.6 *0,-3.9 *1.9,-2.6

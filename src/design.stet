@@ -150,11 +150,13 @@ fn extruded(letters: Shape, depth: F64) -> Shape {
   union(List.filled_by(5, step => letters.moved(point(-0.8, 1) * (depth * F64(step) / 4))))
 }
 
-// A thin gleam just inside each letter's upper edge. Narrow letters have no room for one.
+// A thin gleam just inside each letter's upper edge. Narrow letters and raised marks have no room
+// for one.
 fn gleams(name: Lettering) -> Shape {
   if name.glyphs().all(glyph => glyph.nibs().all(nib => nib.radius.x < 10.5)) { return union([]) }
 
-  core = name.shape().grown(name.size * -0.032)
+  full_size = name.glyphs().filter(glyph => not glyph.is_raised())
+  core = union(full_size.map(glyph => glyph.shape())).grown(name.size * -0.032)
   core.minus(core.moved(point(-1, 1) * (name.size * 0.022)))
 }
 

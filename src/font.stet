@@ -2,8 +2,8 @@
 //
 // Each line of alphabet.txt has a character, and then the strokes that its pen follows, split by
 // "|". A capital runs from y = 0 to y = 10. A point marked "~" bends the stroke without being on
-// it, one marked "_" can take a serif, and at one marked "*" the pen is thin. An accent is named by
-// its code, and is drawn about x = 0.
+// it, and one marked "_" can take a serif. At one marked "*" the pen is thin, and at one marked "^"
+// it's finer still. An accent is named by its code, and is drawn about x = 0.
 import unicode
 import ./geometry { Point, Rect, bezier, nowhere, point }
 import ./shape { Nib, Placement, Shape, pen_stroke, union }
@@ -12,6 +12,7 @@ const alphabet: [u8] = embed "alphabet.txt"
 
 const pen = point(1.55, 1.12)
 const thin_pen = point(0.95, 0.8)
+const fine_pen = point(0.85, 0.62)
 const serif_pen = point(0.9, 0.85)
 
 // From the top of a capital's ink to the bottom.
@@ -33,7 +34,7 @@ pub data Glyph { text: Text, strokes: List<List<Nib>> }
 pub data NoGlyph { text: Text }
 
 fn parse_point(word: Str) -> Point? {
-  (x, y) = word.trim_chars(ascii_set("~_*")).cut(',')
+  (x, y) = word.trim_chars(ascii_set("~_*^")).cut(',')
   point(try x.to_float(), try (try y).to_float())
 }
 
@@ -46,7 +47,12 @@ fn add_stroke(edit strokes: List<List<Nib>>, source: Str, style: Style) {
       continue
     }
 
-    radius = if word.starts_with("*") { thin_pen } else { pen }
+    radius = match word[0] {
+      '*' => thin_pen
+      '^' => fine_pen
+      else => pen
+    }
+
     if nibs.last() is some(from) {
       // Even a straight line gets several nibs, since the spacing of letters is measured on them.
       bend = control.take() else from.at.mix(at, 0.5)
@@ -87,6 +93,9 @@ table plain(character: Char) -> Char {
   else                            => character
 }
 
+// These are carved small, with their tops level with the capitals'.
+fn is_raised_mark(text: Str) -> Bool { text is "º" | "ª" | "°" }
+
 const horn = '\u{31b}'
 
 // The glyph for one capital, digit or mark, with its accents.
@@ -94,6 +103,7 @@ fn glyph(grapheme: Str, style: Style) -> Glyph? {
   characters = unicode.nfd(grapheme).char_list()
   letter = "{plain(characters[0])}"
   body = try drawn(letter, style)
+  if is_raised_mark(letter) and characters.size > 1 { return none }
 
   var strokes = body.strokes, stacked = 0.0
   for number, accent in characters[1..] {
@@ -151,8 +161,11 @@ pub fn glyphs(word: Str, style: Style) -> List<Glyph> {
 pub fn Glyph.nibs(self) -> List<Nib> { @strokes.flat_map(stroke => stroke) }
 pub fn Glyph.shape(self) -> Shape { union(@strokes.map(stroke => pen_stroke(stroke))) }
 
-// This goes by what's carved, since Unicode calls some apostrophes letters.
+pub fn Glyph.is_raised(self) -> Bool { is_raised_mark(@text) }
+
+// This goes by what's carved, since Unicode calls º, ª and some apostrophes letters.
 pub fn Glyph.is_letter_or_digit(self) -> Bool {
+  if @is_raised() { return false }
   @text.char_list().any(character => unicode.is_letter(plain(character)) or character.is_digit())
 }
 
