@@ -1,7 +1,12 @@
 // These tests run the real main on a simulated machine.
+import shlex
 import server/scenarios { CommandResult, read_file, run_command }
 
 fn with_tool(scene: fn()) { scenarios.run(main, autostart: false, scene) }
+
+fn run_on(name: Str, options: Str = "") -> CommandResult {
+  run_command("{options} {shlex.quote(name)}")
+}
 
 fn refusal(message: Str) -> CommandResult {
   CommandResult { exit_code: 2, stderr: "hold-still-duck: {message}\n" }
@@ -61,5 +66,14 @@ test "--sign draws the sign of the chase with that name and seed" with scenarios
     expect run_command("Bo --seed 4").stdout == cartoon.moving("Bo", staged)
     expect run_command("Bo --seed 4 --sign").stdout
       == sign.picture("Bo", staged.block, staged.design.palette)
+  })
+}
+
+test "a pasted name gives what the typed one does" with scenarios {
+  with_tool(() => {
+    expect run_on("\u{202a}Bake\u{ad}ry\u{200d}\u{202c}", "-o pasted.svg") == CommandResult {}
+    expect read_file("pasted.svg") == run_on("Bakery").stdout
+    expect run_on("\u{200b}\u{feff}") == refusal("the name needs at least one letter or digit")
+    expect run_on("-\u{2060}5° Bar", "--") == run_on("-5° Bar")
   })
 }
