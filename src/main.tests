@@ -77,3 +77,53 @@ test "a pasted name gives what the typed one does" with scenarios {
     expect run_on("-\u{2060}5° Bar", "--") == run_on("-5° Bar")
   })
 }
+
+const invisibles = "\u{ad}\u{200b}\u{200c}\u{200d}\u{200e}\u{200f}".char_list()
+  + "\u{202a}\u{202b}\u{202c}\u{2060}\u{fe0e}\u{fe0f}\u{feff}".char_list()
+
+test "each invisible character changes nothing, even between a letter and its accent"
+    with scenarios {
+  with_tool(() => {
+    typed = "Jo\u{301} 1º"
+    expected = run_on(typed, "--sign")
+    expect expected.exit_code == 0
+    for invisible in invisibles {
+      pasted = "{invisible}" + typed.chars.map(character => "{character}{invisible}").join("")
+      expect run_on(pasted, "--sign") == expected
+    }
+  })
+}
+
+table Typed  | text: Str       | copies: Int = 1 | exit_code: Int = 0 {
+  spaced     | " B&B  Cafe\u{301} "
+  hyphenated | "Stratford-upon-Avon -5°"
+  empty      | ""              | _               | 2
+  uncarvable | "Ŋ\u{301} «Bo»" | _               | 2
+  too_long   | "W"             | 200             | 2
+}
+
+table View | option: Str {
+  moving   | ""
+  finished | "--sign"
+  frame    | "--at 30s"
+}
+
+test "invisible characters anywhere in a name change neither the output nor a refusal" (
+  name: Typed,
+  additions: [(Size, Size)],
+  view: View,
+  seed: u64,
+) with scenarios {
+  typed = name.text.repeat(name.copies)
+  var pasted = typed.chars.map(character => "{character}")
+  for (place, which) in additions {
+    pasted.insert(place % (pasted.size + 1), "{invisibles[which % invisibles.size]}")
+  }
+
+  with_tool(() => {
+    options = "--seed {seed} {view.option}"
+    expected = run_on(typed, options)
+    expect expected.exit_code == name.exit_code
+    expect run_on(pasted.join(""), options) == expected
+  })
+}
