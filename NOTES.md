@@ -6,8 +6,10 @@
 - The spec doesn't say which alphabets a name may use. The letters are the program's own, so it
   refuses a name that it can't carve, and doesn't print one with gaps in it. Should it carve more? It
   refuses º, ², ™, ®, °, « », [ ] and rarer Latin letters such as Ŋ, Ŧ and Ḏ.
-- A pasted name with a soft hyphen or a zero-width space is refused, and the message quotes a character
-  that can't be seen. Should those be dropped instead?
+- A name such as "-5° Bar" is taken for an option if it has a dropped character straight after its opening
+  dash, and the message says to put `--` before it. With `--`, rule 7 holds. Is that enough? The
+  alternative is to let any name start with a dash, but then a mistyped option can become the name, and
+  `-oFILE` and `-s3` stop working.
 - Near the longest names, the letters' white outline is dashed, the ring of Å nearly closes and Ő looks
   like Õ. Is that readable enough? The alternative is a lower limit on a name's length.
 - O and 0 differ only in width, so "007" and "OO7" look much alike. Should zero have a mark?
@@ -21,6 +23,8 @@
 4. I can't see where the loop joins.
 5. The duck never stands on lino that isn't there, and it ends up on the comma.
 6. The same name and seed give the same cartoon, and another seed gives another chase.
+7. Adding any of these anywhere in a name changes nothing, in the picture, its title or a refusal:
+   U+00AD, U+200B to U+200F, U+202A to U+202C, U+2060, U+FE0E, U+FE0F and U+FEFF.
 
 ## Other rules
 - The name is carved in capitals. It breaks at spaces, hyphens and dashes, but not after a minus sign,

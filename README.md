@@ -16,6 +16,9 @@ and the motto. A name can have the Latin letters and accents of most European la
 Vietnamese, digits, and `& . , ' " ! ? ¡ ¿ : ; - · _ = + / ( ) * # % @ $ £ € º ª °`. It can be about 120
 characters long, or less with many accents. One that can't be carved readably is refused with exit code 2.
 
+Soft hyphens, zero-width spaces and the other invisible characters that NOTES.md lists are dropped from a
+name, so you can paste one. If it starts with a dash, put it last, after `--`.
+
 ## What's proved
 About the record of cuts and pressings (src/block.stet):
 - A point of the block that's been carved away stays carved away.

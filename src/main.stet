@@ -5,6 +5,7 @@ import system
 import ./cartoon
 import ./font { NoGlyph }
 import ./lettering { Unreadable }
+import ./pasted
 import ./sign
 import ./story
 
@@ -21,13 +22,14 @@ data Options {
 Options is cli.Cli { name as "NAME", seed as "-s --seed", out as "-o --out" }
 
 fn draw(options: Options) -> Text {
-  staged = story.stage(options.name, options.seed)
+  name = pasted.cleaned(options.name)
+  staged = story.stage(name, options.seed)
   if options.sign {
-    return sign.picture(options.name, staged.block, staged.design.palette)
+    return sign.picture(name, staged.block, staged.design.palette)
   }
 
-  if options.at is some(time) { return cartoon.still(options.name, staged, time.ms()) }
-  cartoon.moving(options.name, staged)
+  if options.at is some(time) { return cartoon.still(name, staged, time.ms()) }
+  cartoon.moving(name, staged)
 }
 
 fn report(exit_code: u8, message: Str) -> u8 {

@@ -127,3 +127,8 @@ test "invisible characters anywhere in a name change neither the output nor a re
     expect run_on(pasted.join(""), options) == expected
   })
 }
+
+test "no other character in Unicode is dropped" {
+  characters = List.filled_by(0x110000, code => code).filter_map(code => Char.of(u32(code)))
+  expect characters.filter(one => pasted.cleaned("{one}") != "{one}") == invisibles
+}

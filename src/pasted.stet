@@ -1,0 +1,20 @@
+// A pasted name can bring characters with it that its owner can't see, and so can't remove.
+
+table is_dropped(character: Char) -> Bool {
+  '\u{ad}'                 => true  // the soft hyphen
+  '\u{200b}'..='\u{200f}'  => true  // the zero-width space, joiners and marks of direction
+  '\u{202a}'..='\u{202c}'  => true  // the start and end of text with its own direction
+  '\u{2060}' or '\u{feff}' => true  // the word joiner and the byte-order mark
+  '\u{fe0e}' or '\u{fe0f}' => true  // the choice of text or emoji
+  else                     => false
+}
+
+// The name as it would be typed.
+pub fn cleaned(name: Str) -> Text {
+  var kept = ""
+  for character in name.chars {
+    if not is_dropped(character) { kept.push_char(character) }
+  }
+
+  kept
+}
