@@ -11,6 +11,9 @@ table is_dropped(character: Char) -> Bool {
 
 // The name as it would be typed.
 pub fn cleaned(name: Str) -> Text {
+  // Every other character is kept, in order, so it can't matter where the dropped ones were.
+  claim result.char_list() == name.char_list().filter(character => not is_dropped(character))
+
   var kept = ""
   for character in name.chars {
     if not is_dropped(character) { kept.push_char(character) }
