@@ -12,6 +12,10 @@ fn refusal(message: Str) -> CommandResult {
   CommandResult { exit_code: 2, stderr: "hold-still-duck: {message}\n" }
 }
 
+fn cant_carve(quoted: Str, codes: Str) -> CommandResult {
+  refusal("can't carve \"{quoted}\" ({codes}): respell it or leave it out")
+}
+
 test "it saves the same picture that it prints" with scenarios {
   with_tool(() => {
     printed = run_command("B&B --seed 7").stdout
@@ -24,11 +28,22 @@ test "it saves the same picture that it prints" with scenarios {
 test "it refuses a name that it can't print readably" with scenarios {
   with_tool(() => {
     expect run_command("?!") == refusal("the name needs at least one letter or digit")
-    expect run_command("鴨")
-      == refusal("can't carve \"鴨\": use Latin letters, digits and punctuation")
+    expect run_command("鴨") == cant_carve("鴨", "U+9D28")
     expect run_command("W".repeat(200))
       == refusal("the name is too long to stay readable on the sign")
     expect run_command("Bo --seed -1").exit_code == 2
+  })
+}
+
+test "a refusal gives the code of the first character that can't be carved" with scenarios {
+  with_tool(() => {
+    expect run_on("Ŋ") == cant_carve("Ŋ", "U+014A")
+    expect run_on("«Bar»") == cant_carve("«", "U+00AB")
+    expect run_on("Ro\u{ad}sa\u{3164}") == cant_carve("\u{3164}", "U+3164")
+    expect run_on("Joe™\u{fe0f} «Bar»") == cant_carve("™", "U+2122")
+    expect run_on("Bo 🦆") == cant_carve("🦆", "U+1F986")
+    expect run_on("1º\u{301}") == cant_carve("º\u{301}", "U+00BA U+0301")
+    expect run_on("Bo\u{1b}") == cant_carve("\\x1b", "U+001B")
   })
 }
 
