@@ -1,5 +1,6 @@
 // These tests run the real main on a simulated machine.
 import shlex
+import unicode
 import server/scenarios { CommandResult, read_file, run_command }
 
 fn with_tool(scene: fn()) { scenarios.run(main, autostart: false, scene) }
@@ -44,6 +45,48 @@ test "a refusal gives the code of the first character that can't be carved" with
     expect run_on("Bo 🦆") == cant_carve("🦆", "U+1F986")
     expect run_on("1º\u{301}") == cant_carve("º\u{301}", "U+00BA U+0301")
     expect run_on("Bo\u{1b}") == cant_carve("\\x1b", "U+001B")
+  })
+}
+
+// Spells out the codes in a refusal, without looking at what it quotes.
+fn named_by(message: Str) -> Text? {
+  codes = try message.cut_last('(').1
+  var named = ""
+  for code in (try codes.strip_suffix("): respell it or leave it out\n")).split(' ') {
+    digits = try code.strip_prefix("U+")
+    if digits.size < 4 or digits != digits.upper_ascii() { return none }
+    named.push_char(try Char.of(u32(try digits.parse_digits(16))))
+  }
+
+  named
+}
+
+fn can_carve(name: Str) -> Bool {
+  for word in unicode.words(name) {
+    _ = font.glyphs(word, font.Style {}) catch _ { return false }
+  }
+
+  true
+}
+
+type Base = Char where it != '\u{0}'  // No command line can hold that one.
+type Accent = Char where it is '\u{300}'..='\u{36f}'
+type Accents = List<Accent> where it.size <= 3
+type Accented = List<(Base, Accents)> where it.size <= 6
+
+test "any name can be mended from left to right, by the codes in its refusals" (pieces: Accented)
+    with scenarios {
+  with_tool(() => {
+    typed = pieces.map(((base, accents)) => "{base}" + accents.map(one => "{one}").join(""))
+    var name = pasted.cleaned(typed.join(""))
+    while not can_carve(name) {
+      refused = run_on(name, "--")
+      expect refused.exit_code == 2 and refused.stdout == ""
+      named = named_by(refused.stderr) else panic("the refusal gives codes")
+      (before, some(after)) = name.cut_text(named) else panic("they're as they were typed")
+      expect can_carve(before) and not can_carve(named)
+      name = before + after
+    }
   })
 }
 
