@@ -36,6 +36,9 @@
   and ° has none. One with an accent is refused.
 - Ligatures, Roman numerals and letters in fancy typefaces are spelled out in plain capitals. Other raised,
   lowered and circled characters, such as ², ₂, ™ and ®, are refused, since full size would change the name.
+- A name is never printed with a gap in it. One with a character that the font lacks, such as « », [ ] or
+  Ŋ, is refused. The refusal quotes the first such character with its accents, and gives their codes in
+  the order typed. A control character is quoted as an escape, such as `\x1b`.
 - A name needs at least one letter or digit, since the duck has to hide behind one, and only those are
   bitten. º, ª and ° don't count, and nor does any kind of apostrophe.
 - Every chase has the duck's portrait, the swipes, the wing, the three feet, the bite and one

@@ -15,6 +15,9 @@ The seed, which is 1 unless you give one, picks the gags and their order, the pa
 and the motto. A name can have the Latin letters and accents of most European languages, Turkish and
 Vietnamese, digits, and `& . , ' " ! ? ¡ ¿ : ; - · _ = + / ( ) * # % @ $ £ € º ª °`. It can be about 120
 characters long, or less with many accents. One that can't be carved readably is refused with exit code 2.
+If a character is the cause, you get the code of the first one:
+
+    hold-still-duck: can't carve "Ŋ" (U+014A): respell it or leave it out
 
 Soft hyphens, zero-width spaces and the other invisible characters that NOTES.md lists are dropped from a
 name, so you can paste one. If it starts with a dash, put it last, after `--`.

@@ -33,6 +33,10 @@ pub data Glyph { text: Text, strokes: List<List<Nib>> }
 
 pub data NoGlyph { text: Text }
 
+fn code_of(character: Char) -> Text { "U+{Int(character).hex(4).upper_ascii()}" }
+
+pub fn NoGlyph.codes(self) -> Text { @text.chars.map(character => code_of(character)).join(" ") }
+
 fn parse_point(word: Str) -> Point? {
   (x, y) = word.trim_chars(ascii_set("~_*^")).cut(',')
   point(try x.to_float(), try (try y).to_float())
@@ -113,7 +117,7 @@ fn glyph(grapheme: Str, style: Style) -> Glyph? {
       continue
     }
 
-    mark = try drawn("U+{Int(accent).hex(4).upper_ascii()}", style)
+    mark = try drawn(code_of(accent), style)
 
     // A second accent above the letter goes on top of the first.
     is_above = mark.bounds().top < 0

@@ -41,7 +41,7 @@ fn main() -> u8 {
   picture = draw(options) catch e {
     return report(2, match e {
       NoGlyph(missing) =>
-        "can't carve \"{missing.text}\": use Latin letters, digits and punctuation"
+        "can't carve \"{missing.text}\" ({missing.codes()}): respell it or leave it out"
       Unreadable(:no_letters) => "the name needs at least one letter or digit"
       Unreadable(:too_long) => "the name is too long to stay readable on the sign"
     })
