@@ -48,6 +48,14 @@ test "a refusal gives the code of the first character that can't be carved" with
   })
 }
 
+test "it refuses a letter with two accents below it" with scenarios {
+  with_tool(() => {
+    expect run_on("\u{104}\u{327} Bar") == cant_carve("\u{104}\u{327}", "U+0104 U+0327")
+    expect run_on("e\u{323}\u{327}") == cant_carve("e\u{323}\u{327}", "U+0065 U+0323 U+0327")
+    expect run_on("Ệ Bar", "--sign").exit_code == 0
+  })
+}
+
 // Spells out the codes in a refusal, without looking at what it quotes.
 fn named_by(message: Str) -> Text? {
   codes = try message.cut_last('(').1
