@@ -31,17 +31,44 @@ test "each character looks like its own picture in every style, and when plain l
   }
 }
 
+fn accent_of(specimen: Specimen) -> Char {
+  code = specimen.name.trim_prefix("U+").parse_digits(16) else panic("it's in hex")
+  Char.of(u32(code)) else panic("it's a character")
+}
+
 test "each accent looks like its own picture and no other, over or under its letter" {
   style = styles[each(0..styles.size)]
   for specimen in reader.accents {
-    code = specimen.name.trim_prefix("U+").parse_digits(16) else panic("it's in hex")
-    accent = Char.of(u32(code)) else panic("it's a character")
+    accent = accent_of(specimen)
     seen =
       reading(carved("N{accent}", style), accent_frame(carved("N")), style.slant, reader.accents)
 
     // At this weight, a slanted comma below looks like a cedilla.
     expect seen == [specimen.name]
       or (style.slant > 0 and specimen.name == "U+0326" and seen == ["U+0327"])
+  }
+}
+
+// Unicode sorts an accent that goes below a letter before one that goes above, such as the grave.
+fn goes_below(accent: Char) -> Bool { not unicode.nfd("\u{300}{accent}").starts_with("\u{300}") }
+
+test "any three accents are carved, however they're typed, unless two of them go below" {
+  base = each("a", "E", "ﬁ", "5")
+  accents = reader.accents.map(specimen => accent_of(specimen))
+  for first in accents {
+    for second in accents {
+      for third in accents {
+        is_tangle = [first, second, third].count(accent => goes_below(accent)) > 1
+        apart = "{base}{first}{second}{third}"
+        for typed in [apart, unicode.nfc(apart)] {
+          if is_tangle {
+            expect spelling(typed) fails NoGlyph { .. }
+          } else {
+            expect spelling(typed) == unicode.nfc(unicode.upper(apart))
+          }
+        }
+      }
+    }
   }
 }
 
