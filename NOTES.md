@@ -39,6 +39,8 @@
 - A name is never printed with a gap in it. One with a character that the font lacks, such as « », [ ] or
   Ŋ, is refused. The refusal quotes the first such character with its accents, and gives their codes in
   the order typed. A control character is quoted as an escape, such as `\x1b`.
+- A letter can have several accents above it, but only one below. One with two below is refused in the
+  same way, and so is a digit or a mark with two. Ơ and Ư take a dot below, but no cedilla or ogonek.
 - A name needs at least one letter or digit, since the duck has to hide behind one, and only those are
   bitten. º, ª and ° don't count, and nor does any kind of apostrophe.
 - Every chase has the duck's portrait, the swipes, the wing, the three feet, the bite and one

@@ -109,7 +109,7 @@ fn glyph(grapheme: Str, style: Style) -> Glyph? {
   body = try drawn(letter, style)
   if is_raised_mark(letter) and characters.size > 1 { return none }
 
-  var strokes = body.strokes, stacked = 0.0
+  var strokes = body.strokes, stacked = 0.0, has_accent_below = false
   for number, accent in characters[1..] {
     // A horn is drawn as part of its letter, and the other accents are centered without it.
     if number == 0 and accent == horn {
@@ -119,11 +119,13 @@ fn glyph(grapheme: Str, style: Style) -> Glyph? {
 
     mark = try drawn(code_of(accent), style)
 
-    // A second accent above the letter goes on top of the first.
+    // A second accent above the letter goes on top of the first. Below, there's room for only one.
     is_above = mark.bounds().top < 0
+    if not is_above and has_accent_below { return none }
+
     at = point(body.bounds().center().x, if is_above { -stacked } else { 0.0 })
     strokes.append(mark.placed(Placement { at }).strokes)
-    if is_above { stacked += mark.bounds().height() }
+    if is_above { stacked += mark.bounds().height() } else { has_accent_below = true }
   }
 
   for edit stroke in strokes {
