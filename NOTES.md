@@ -1,18 +1,10 @@
 # Notes
 
 ## Open questions about the spec
-- The spec's comma has to come from somewhere, and most names have none. So every sign gets a short
-  motto under the name, such as "OPEN, MOSTLY", and the duck teeters on the motto's comma.
-- The spec doesn't say which alphabets a name may use. The letters are the program's own, so it
-  refuses a name that it can't carve, and doesn't print one with gaps in it. Should it carve more? It
-  refuses º, ², ™, ®, °, « », [ ] and rarer Latin letters such as Ŋ, Ŧ and Ḏ.
 - A name such as "-5° Bar" is taken for an option if it has a dropped character straight after its opening
   dash, and the message says to put `--` before it. With `--`, rule 7 holds. Is that enough? The
   alternative is to let any name start with a dash, but then a mistyped option can become the name, and
   `-oFILE` and `-s3` stop working.
-- Near the longest names, the letters' white outline is dashed, the ring of Å nearly closes and Ő looks
-  like Õ. Is that readable enough? The alternative is a lower limit on a name's length.
-- O and 0 differ only in width, so "007" and "OO7" look much alike. Should zero have a mark?
 
 ## Rules that must always hold
 1. Lino that's been carved away never comes back during a printing.
@@ -27,6 +19,8 @@
    U+00AD, U+200B to U+200F, U+202A to U+202C, U+2060, U+FE0E, U+FE0F and U+FEFF.
 
 ## Other rules
+- Every sign has a short motto under the name, such as "OPEN, MOSTLY", which supplies the duck's comma.
+- Zero has no mark, so it differs from O only in width.
 - The name is carved in capitals. It breaks at spaces, hyphens and dashes, but not after a minus sign,
   and inside a word only if that word is too long for any line.
 - A name is too long if its capitals would be under a twentieth of the block's height in every style of
@@ -38,7 +32,8 @@
   lowered and circled characters, such as ², ₂, ™ and ®, are refused, since full size would change the name.
 - A name is never printed with a gap in it. One with a character that the font lacks, such as « », [ ] or
   Ŋ, is refused. The refusal quotes the first such character with its accents, and gives their codes in
-  the order typed. A control character is quoted as an escape, such as `\x1b`.
+  the order typed. A control character is quoted as an escape, such as `\x1b`. So is a byte that isn't
+  UTF-8, whose code is only a stand-in.
 - A letter can have several accents above it, but only one below. One with two below is refused in the
   same way, and so is a digit or a mark with two. Ơ and Ư take a dot below, but no cedilla or ogonek.
 - A name needs at least one letter or digit, since the duck has to hide behind one, and only those are

@@ -14,8 +14,11 @@ print. A loop lasts about 75 seconds. It needs no script or font, so it plays in
 The seed, which is 1 unless you give one, picks the gags and their order, the palette, the lettering
 and the motto. A name can have the Latin letters and accents of most European languages, Turkish and
 Vietnamese, digits, and `& . , ' " ! ? ¡ ¿ : ; - · _ = + / ( ) * # % @ $ £ € º ª °`. It can be about 120
-characters long, or less with many accents. One that can't be carved readably is refused with exit code 2.
-If a character is the cause, you get the code of the first one:
+characters long, or less with many accents. Near that limit the letters' outline is dashed, and fine marks
+such as those of Ő and Õ can look alike.
+
+A name that can't be carved readably is refused with exit code 2. For a character that the font lacks, or
+a letter with two accents below it, you get the code of the first one:
 
     hold-still-duck: can't carve "Ŋ" (U+014A): respell it or leave it out
 
@@ -34,6 +37,10 @@ About what's drawn from that record (src/sign.stet and src/lino.stet):
 - A layer's SVG is the block's face, mirrored, through a mask that names that layer's cuts and no others.
 - The timing that puts a finished cut in the block's mask keeps it there until the block is renewed. At
   each pressing, it has put in the same cuts as that layer has.
+
+About a pasted name (src/pasted.stet):
+- Cleaning it takes out the characters on a list, and keeps all the others in order. That the list is
+  right, and that the cleaned name is the one that's used, are only tested.
 
 The proofs stop there. They take on trust how SVG's masks work, and which points a cut's outline covers.
 Writing outlines as paths and timings as animations, drawing a cut that's under way, and putting the
@@ -56,6 +63,8 @@ seeds, and names of several shapes:
 - The name can be read off the painted sign, by dot-matrix pictures that are kept apart from the font.
   A letter may have one dot of 40 wrong, and the bitten one three. Accents aren't read there, but at
   least half of each of their strokes has to be dark.
+- º, ª and ° print whole, even beside the letter that's bitten.
+- Invisible characters change nothing that the command prints, and a refusal's codes are enough to mend a name.
 - In the story, each gag's mark shows in the right ink, and the gouge is at each cut as it's made.
 - A word is split only if it's too long for a line, and the longest name that fits is the same for each seed.
 - A seed repeats its cartoon, and the next seed moves the duck differently.
@@ -63,6 +72,8 @@ seeds, and names of several shapes:
 For every character, accent and palette:
 - Each character and accent fits its picture in every style. No plain character fits another's, or fits
   its own with a stroke missing. O and 0 share a picture, and a slanted comma below may pass as a cedilla.
+- º, ª and ° are under two thirds of a capital's height in every style, with their tops level with its top.
+- On a few sample characters, any three accents are carved unless two of them go below.
 - The alphabets of 22 languages can be carved. Every character in Unicode is carved as its own capital
   or refused, apart from a list of those that read the same when they're spelled out.
 - The inks go from light to dark. The dark one has a WCAG contrast of at least 4.5 with the paper, the

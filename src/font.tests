@@ -120,6 +120,10 @@ test spelling {
   "𝐁𝐨𝟏ℬℓ"          => "BO1BL"
 }
 
+test "characters that are like º, ª or °, or that the font lacks, are refused" {
+  for character in "²₂™®«»[]Ŋ˚ᵒᵃ⁰℃".chars { expect spelling("{character}") fails NoGlyph { .. } }
+}
+
 table may_be_respelled(character: Char) -> Bool {
   'ẞ' or 'Ĳ'..='ĳ' or 'Ŀ'..='ŀ' or 'Ǆ'..='ǌ' or 'Ǳ'..='ǳ' or 'ﬀ'..='ﬆ' => true  // two letters in one
   'Ⅰ'..='ⅿ' or '№' or '℅' or '₨'              => true  // numerals and short words
