@@ -1,31 +1,53 @@
 # Notes
 
 ## Open questions about the spec
-- A name such as "-5° Bar" is taken for an option if it has a dropped character straight after its opening
-  dash, and the message says to put `--` before it. With `--`, rule 7 holds. Is that enough? The
-  alternative is to let any name start with a dash, but then a mistyped option can become the name, and
-  `-oFILE` and `-s3` stop working.
+None.
 
 ## Rules that must always hold
 1. Lino that's been carved away never comes back during a printing.
 2. The sign is exactly the block's impressions, mirrored and stacked from light to dark. Nothing is
    on it that we didn't see cut.
-3. I can read my shop's name on the finished sign, whatever the duck got up to. I can't mistake º, ª or °
-   for a full-size O, A or 0, in any style of lettering.
+3. I can read my shop's name on the finished sign, whatever I chose and whatever the duck got up to. I can't
+   mistake º, ª or ° for a full-size O, A or 0, in any style of lettering.
 4. I can't see where the loop joins.
-5. The duck never stands on lino that isn't there, and it ends up on the comma.
-6. The same name and seed give the same cartoon, and another seed gives another chase.
-7. Adding any of these anywhere in a name changes nothing, in the picture, its title or a refusal:
-   U+00AD, U+200B to U+200F, U+202A to U+202C, U+2060, U+FE0E, U+FE0F and U+FEFF.
+5. The duck never stands on lino that isn't there, and it ends up on the big comma.
+6. The same name, seed and choices give the same cartoon, and another seed gives another chase.
+7. Adding any of these anywhere in a name or a motto changes nothing, in the picture, its title or a refusal:
+   U+00AD, U+200B to U+200F, U+202A to U+202C, U+2060, U+FE0E, U+FE0F and U+FEFF. A name that starts with
+   a dash may need `--` before it for this.
+8. A choice of line breaks, motto, palette or lettering changes only what I chose. The seed keeps its
+   gags, their order and places, and whatever I left to it. Choosing the motto, palette or lettering that
+   I'd have got anyway gives the same bytes, and a command with no choices makes the picture it always has.
+9. I can read every word of my motto on the finished sign. It stays in the pond, and no ripple, gag's mark
+   or big comma touches its letters or accents.
 
 ## Other rules
-- Every sign has a short motto under the name, such as "OPEN, MOSTLY", which supplies the duck's comma.
+- Every sign has a motto under the name. Unless I give one, it's one of six, such as "OPEN, MOSTLY". Any
+  of those that I type is set just as the seed would set it.
+- A motto follows the name's rules for capitals, accents, dropped characters and refused characters, and
+  needs a letter or digit. A `|` in it is refused. Its refusals say "motto", but a bad name is reported first.
+- The big comma is the motto's first comma that has a space straight after it, and a letter or digit
+  somewhere on each side. It stands where it was typed, and other commas are of ordinary size. With no such
+  comma, the words are centered, and the big comma stands alone beneath them.
+- A motto is in plain capitals, whatever the name's lettering. It takes two lines if that makes it larger,
+  and breaks only at a space, never just before the big comma. Ripples that would come near it are left out.
+- A motto is too long if its capitals would be under a thirtieth of the block's height, for any name and
+  seed. The big comma never shrinks, so there's less room for accents when it stands beneath two lines.
 - Zero has no mark, so it differs from O only in width.
 - The name is carved in capitals. It breaks at spaces, hyphens and dashes, but not after a minus sign,
   and inside a word only if that word is too long for any line.
+- Each `|` in a name starts a new line, and such a name breaks nowhere else. Spaces beside it are ignored,
+  and in the title it's one space. The lines are centered, with one height of capital, as large as fits. An
+  empty line is refused, even at the start or the end.
 - A name is too long if its capitals would be under a twentieth of the block's height in every style of
   lettering. One that's too long only in the seed's style gets another, so the limit is the same for
-  every seed.
+  every seed. That goes for a name with `|` too.
+- A chosen style is never swapped. If the name is too long in it, the refusal names the first of plain,
+  serif, italic and serif-italic that fits, if any does.
+- An unknown color or style is refused with the list of known ones. Every refusal has exit code 2, and
+  prints and saves no picture.
+- The gags' details are the seed's too, such as the word that the duck answers back with and the tilt of
+  its stars. But the bite is out of the last letter of the top line, so it moves if a choice changes that line.
 - º, ª and ° are carved small, with their tops level with the capitals'. º and ª have a bar under them,
   and ° has none. One with an accent is refused.
 - Ligatures, Roman numerals and letters in fancy typefaces are spelled out in plain capitals. Other raised,
