@@ -1,4 +1,6 @@
 // These tests run the real main on a simulated machine.
+import codec
+import sha256
 import shlex
 import unicode
 import server/scenarios { CommandResult, read_file, run_command }
@@ -197,4 +199,24 @@ test "invisible characters anywhere in a name change neither the output nor a re
 test "no other character in Unicode is dropped" {
   characters = List.filled_by(0x110000, code => code).filter_map(code => Char.of(u32(code)))
   expect characters.filter(one => pasted.cleaned("{one}") != "{one}") == invisibles
+}
+
+// These digests are from before there were any choices. The seeds have every motto and palette.
+table Known | command: Str                              | digest: Str {
+  bakery    | "Bakery"                                  | "9391edad78e92704"
+  short     | "Bo --seed 2"                             | "0d95243faa895ef6"
+  sign      | "'Fish & Chips' --seed 3 --sign"          | "12ea18bdf8df67ef"
+  frame     | "'Café Müller & Søn' --seed 4 --at 61s"   | "64704ce87dcd1e46"
+  spaced    | "' Stratford-upon-Avon  Boats ' --seed 6" | "fd06e9edd3a43ad5"
+  marked    | "'Padaria 1º de Maio' --seed 21"          | "4bbd9862a7db6bb4"
+  thin      | "I --seed 23"                             | "82bae3f76f174ae2"
+}
+
+test "a command with no choices makes the picture that it always has" with scenarios {
+  with_tool(() => {
+    for known in Known.all {
+      picture = run_command(known.command).stdout
+      expect codec.hex(sha256.sha256(picture)[..8]) == known.digest
+    }
+  })
 }
