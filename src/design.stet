@@ -13,12 +13,13 @@ import ./shape { Placement, Shape, disc, polygon, rectangle, sliver, stroke, uni
 
 pub const rounds = 4
 
+// Each is named for its third ink.
 pub table Palette | yellow: Str | orange: Str | deep: Str | dark: Str | wall: Str {
-  millpond        | "#f9cd3d"   | "#f28a30"   | "#1f8a8a" | "#1b2a41" | "#c9d8cb"
-  fireside        | "#fbd044"   | "#f6953a"   | "#cf3a2c" | "#35192b" | "#b9cdd0"
-  riverbank       | "#f4cf45"   | "#ee8f38"   | "#3f8347" | "#1c2e27" | "#e3c9bb"
-  harbor          | "#ffd042"   | "#f5853f"   | "#2f6db5" | "#171f3d" | "#dfd3b4"
-  damson          | "#fad34e"   | "#f7913f"   | "#b83a76" | "#2a1838" | "#c3d3c0"
+  teal            | "#f9cd3d"   | "#f28a30"   | "#1f8a8a" | "#1b2a41" | "#c9d8cb"
+  red             | "#fbd044"   | "#f6953a"   | "#cf3a2c" | "#35192b" | "#b9cdd0"
+  green           | "#f4cf45"   | "#ee8f38"   | "#3f8347" | "#1c2e27" | "#e3c9bb"
+  blue            | "#ffd042"   | "#f5853f"   | "#2f6db5" | "#171f3d" | "#dfd3b4"
+  plum            | "#fad34e"   | "#f7913f"   | "#b83a76" | "#2a1838" | "#c3d3c0"
 }
 
 pub fn Palette.ink(self, round: Int) -> Str { [@yellow, @orange, @deep, @dark][round] }
@@ -46,6 +47,9 @@ const name_area = Rect { left: -312, top: 200, right: 304, bottom: 398 }
 // the point that the duck stands on.
 pub const sky_spots = [point(-254, 156), point(-85, 156), point(85, 156), point(254, 156)]
 pub const pond_spots = [point(-262, 545), point(262, 545)]
+
+// What a shop has chosen for its sign. The rest is left to the seed.
+pub data Choices { palette: Palette? = none }
 
 pub data Design {
   palette: Palette,
@@ -169,8 +173,9 @@ fn set_name(name: Str, chosen: Style) -> Lettering {
   fail Unreadable.too_long
 }
 
-pub fn design(name: Str, edit rng: Rng) -> Design {
-  palette = pick(edit rng, Palette.all)
+// The seed makes its own pick even where there's a choice, so that its later picks stay the same.
+pub fn design(name: Str, edit rng: Rng, choices: Choices = Choices {}) -> Design {
+  seeds_palette = pick(edit rng, Palette.all)
   style = Style { has_serifs: rng.chance(0.6), slant: pick(edit rng, [0.0, 0.0, font.italic]) }
   backward = set_name(name, style).placed(Placement { scale: point(-1, 1) })
   letters = backward.shape()
@@ -190,7 +195,7 @@ pub fn design(name: Str, edit rng: Rng) -> Design {
   // shade goes right up to the letters, since a small one's outline is too thin to be cut all
   // around.
   Design {
-    palette,
+    palette: choices.palette else seeds_palette,
     name: backward,
     perch: comma_at - point(0, 11),
     keyline: inside.grown(3).minus(inside.grown(-1)),

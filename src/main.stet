@@ -1,8 +1,9 @@
-// hold-still-duck NAME [--seed N] [-o FILE] [--sign | --at TIME]
+// hold-still-duck NAME [--seed N] [--palette COLOR] [-o FILE] [--sign | --at TIME]
 import cli
 import io
 import system
 import ./cartoon
+import ./design { Choices, Palette }
 import ./font { NoGlyph }
 import ./lettering { Unreadable }
 import ./pasted
@@ -12,18 +13,21 @@ import ./story
 // Makes a looping SVG cartoon of someone trying to print a shop's sign from a block with a live
 // duck on it.
 data Options {
-  name: Text,      // the shop's name
-  seed: u64 = 1,   // which chase to stage
-  out: cli.File?,  // save the SVG here instead of printing it
-  sign: Bool,      // draw only the finished sign
-  at: Duration?,   // draw only the frame at this time, such as 12.5s
+  name: Text,         // the shop's name
+  seed: u64 = 1,      // which chase to stage
+  palette: Palette?,  // the color of the pond
+  out: cli.File?,     // save the SVG here instead of printing it
+  sign: Bool,         // draw only the finished sign
+  at: Duration?,      // draw only the frame at this time, such as 12.5s
 } where not (sign and at is not none), "--sign and --at can't be used together"
 
-Options is cli.Cli { name as "NAME", seed as "-s --seed", out as "-o --out" }
+Options is cli.Cli {
+  name as "NAME", seed as "-s --seed", palette as "--palette COLOR", out as "-o --out"
+}
 
 fn draw(options: Options) -> Text {
   name = pasted.cleaned(options.name)
-  staged = story.stage(name, options.seed)
+  staged = story.stage(name, options.seed, Choices { palette: options.palette })
   if options.sign {
     return sign.picture(name, staged.block, staged.design.palette)
   }

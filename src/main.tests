@@ -220,3 +220,33 @@ test "a command with no choices makes the picture that it always has" with scena
     }
   })
 }
+
+test "--palette gives the seed's picture in other inks, and changes nothing else" with scenarios {
+  with_tool(() => {
+    view = each(View.all).option
+    seeds_own = run_command("Bakery {view}").stdout
+    for (color, third_ink) in [
+      ("teal", "#1f8a8a"),
+      ("red", "#cf3a2c"),
+      ("green", "#3f8347"),
+      ("blue", "#2f6db5"),
+      ("plum", "#b83a76"),
+    ] {
+      palette = Palette.all.first_where(one => one.deep == third_ink) else panic("it's an ink")
+      var expected = seeds_own.replace(Palette.blue.wall, palette.wall)
+      for round in 0..4 {
+        expected = expected.replace(Palette.blue.ink(round), palette.ink(round))
+      }
+
+      expect run_command("Bakery {view} --palette {color}").stdout == expected
+    }
+  })
+}
+
+test "an unknown color is refused with the known ones" with scenarios {
+  with_tool(() => {
+    refused = run_command("Bo --palette pink -o duck.svg")
+    expect refused.exit_code == 2 and refused.stdout == "" and read_file("duck.svg") is none
+    expect refused.stderr.contains("teal, red, green, blue, plum")
+  })
+}

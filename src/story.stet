@@ -5,7 +5,7 @@ part carving, fates, finale, footing, gags, hiding, printing
 import random { Rng }
 import ./block { Block, Cut, face }
 import ./casting { Act, Cast }
-import ./design { Design, between }
+import ./design { Choices, Design, between }
 import ./duck { Duck, Face, Stance }
 import ./effects { Balloon, Camera, Flying }
 import ./figures
@@ -45,9 +45,9 @@ pub fn Story.home(self) -> Point { @cast.acts[0].spot }
 
 fn milliseconds(time: F64) -> Int { time.round().to_int() else panic("a time is finite") }
 
-pub fn stage(name: Str, seed: u64) -> Story {
+pub fn stage(name: Str, seed: u64, choices: Choices = Choices {}) -> Story {
   var rng = random.new(seed)
-  plan = design.design(name, edit rng)
+  plan = design.design(name, edit rng, choices)
   cast = casting.cast(edit rng)
   home = cast.acts[0].spot
   duck = Duck { ground: Motion(home), facing: Track(1) }
