@@ -6,7 +6,7 @@
 import math { tau }
 import random { Rng }
 import ./block { face }
-import ./font { Style }
+import ./font { Style, Typeface }
 import ./geometry { Point, Rect, bezier, curve, mix, point, polar }
 import ./lettering { Lettering, Unreadable, caption }
 import ./shape { Placement, Shape, disc, polygon, rectangle, sliver, stroke, union }
@@ -49,7 +49,10 @@ pub const sky_spots = [point(-254, 156), point(-85, 156), point(85, 156), point(
 pub const pond_spots = [point(-262, 545), point(262, 545)]
 
 // What a shop has chosen for its sign. The rest is left to the seed.
-pub data Choices { palette: Palette? = none }
+pub data Choices { palette: Palette? = none, typeface: Typeface? = none }
+
+// The name is too long in the chosen lettering. This is the first that it does fit in.
+pub data FitsInstead { typeface: Typeface }
 
 pub data Design {
   palette: Palette,
@@ -165,9 +168,13 @@ fn gleams(name: Lettering) -> Shape {
 }
 
 // Some styles take more room than others. A name that doesn't fit in the seed's own gets another.
-fn set_name(name: Str, chosen: Style) -> Lettering {
-  for style in [chosen] + font.styles.filter(other => other != chosen) {
-    return lettering.fit(name, style, name_area) catch Unreadable(:too_long) { continue }
+// One that doesn't fit in a chosen style is refused.
+fn set_name(name: Str, seeds_style: Style, chosen: Typeface?) -> Lettering {
+  wanted = chosen?.style else seeds_style
+  for typeface in Typeface.all.sorted_by(one => one.style != wanted) {
+    set = lettering.fit(name, typeface.style, name_area) catch Unreadable(:too_long) { continue }
+    if chosen is not none and typeface != chosen { fail FitsInstead { typeface } }
+    return set
   }
 
   fail Unreadable.too_long
@@ -177,7 +184,7 @@ fn set_name(name: Str, chosen: Style) -> Lettering {
 pub fn design(name: Str, edit rng: Rng, choices: Choices = Choices {}) -> Design {
   seeds_palette = pick(edit rng, Palette.all)
   style = Style { has_serifs: rng.chance(0.6), slant: pick(edit rng, [0.0, 0.0, font.italic]) }
-  backward = set_name(name, style).placed(Placement { scale: point(-1, 1) })
+  backward = set_name(name, style, choices.typeface).placed(Placement { scale: point(-1, 1) })
   letters = backward.shape()
   outlined = letters.grown(0.8 + backward.size * 0.016)
   shaded = extruded(outlined, backward.size * 0.075)

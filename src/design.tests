@@ -56,3 +56,43 @@ test "the longest name that one seed accepts is the longest for every seed" {
     expect not is_accepted(word.repeat(count + 1), u64(seed))
   }
 }
+
+fn planned(name: Str, seed: u64, choices: Choices) -> Design {
+  var rng = random.new(seed)
+  design(name, edit rng, choices)
+}
+
+const in_order = [Typeface.plain, :serif, :italic, :serif_italic]
+
+type Copies = Int where 12 <= it <= 32
+
+table Filler | text: Str {
+  quack      | "Quack "
+  accented   | "Café "
+  narrow     | "Illicit "
+  tucked     | "L'Y T "
+  unbroken   | "WAVY"
+}
+
+test "chosen lettering is never swapped, and its refusal names the first that fits" (
+  filler: Filler,
+  copies: Copies,
+  chosen: Typeface,
+  seed: u64,
+) {
+  name = filler.text.repeat(copies)
+  choices = Choices { typeface: chosen }
+  fitting = in_order.filter(typeface => {
+    _ = lettering.fit(name, typeface.style, name_area) catch _ { return false }
+    true
+  })
+
+  if fitting.has(chosen) {
+    expect planned(name, seed, choices).name
+      == lettering.fit(name, chosen.style, name_area).placed(Placement { scale: point(-1, 1) })
+  } else if fitting.first() is some(first) {
+    expect planned(name, seed, choices) fails FitsInstead { typeface: first }
+  } else {
+    expect planned(name, seed, choices) fails Unreadable.too_long
+  }
+}

@@ -22,12 +22,14 @@ pub data Style { has_serifs: Bool = false, slant: F64 = 0 }
 
 pub const italic = 0.14
 
-pub const styles = [
-  Style {},
-  Style { has_serifs: true },
-  Style { slant: italic },
-  Style { has_serifs: true, slant: italic },
-]
+pub table Typeface | style: Style {
+  plain            | Style {}
+  serif            | Style { has_serifs: true }
+  italic           | Style { slant: italic }
+  serif_italic     | Style { has_serifs: true, slant: italic }
+}
+
+pub const styles = Typeface.all.map(typeface => typeface.style)
 
 pub data Glyph { text: Text, strokes: List<List<Nib>> }
 

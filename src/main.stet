@@ -1,10 +1,11 @@
-// hold-still-duck NAME [--seed N] [--palette COLOR] [-o FILE] [--sign | --at TIME]
+// hold-still-duck NAME [--seed N] [--palette COLOR] [--lettering STYLE] [-o FILE] [--sign | --at
+// TIME]
 import cli
 import io
 import system
 import ./cartoon
-import ./design { Choices, Palette }
-import ./font { NoGlyph }
+import ./design { Choices, FitsInstead, Palette }
+import ./font { NoGlyph, Typeface }
 import ./lettering { Unreadable }
 import ./pasted
 import ./sign
@@ -13,21 +14,27 @@ import ./story
 // Makes a looping SVG cartoon of someone trying to print a shop's sign from a block with a live
 // duck on it.
 data Options {
-  name: Text,         // the shop's name
-  seed: u64 = 1,      // which chase to stage
-  palette: Palette?,  // the color of the pond
-  out: cli.File?,     // save the SVG here instead of printing it
-  sign: Bool,         // draw only the finished sign
-  at: Duration?,      // draw only the frame at this time, such as 12.5s
+  name: Text,            // the shop's name
+  seed: u64 = 1,         // which chase to stage
+  palette: Palette?,     // the color of the pond
+  lettering: Typeface?,  // the style of the name
+  out: cli.File?,        // save the SVG here instead of printing it
+  sign: Bool,            // draw only the finished sign
+  at: Duration?,         // draw only the frame at this time, such as 12.5s
 } where not (sign and at is not none), "--sign and --at can't be used together"
 
 Options is cli.Cli {
-  name as "NAME", seed as "-s --seed", palette as "--palette COLOR", out as "-o --out"
+  name as "NAME",
+  seed as "-s --seed",
+  palette as "--palette COLOR",
+  lettering as "--lettering STYLE",
+  out as "-o --out"
 }
 
 fn draw(options: Options) -> Text {
   name = pasted.cleaned(options.name)
-  staged = story.stage(name, options.seed, Choices { palette: options.palette })
+  choices = Choices { palette: options.palette, typeface: options.lettering }
+  staged = story.stage(name, options.seed, choices)
   if options.sign {
     return sign.picture(name, staged.block, staged.design.palette)
   }
@@ -48,6 +55,7 @@ fn main() -> u8 {
         "can't carve \"{missing.text}\" ({missing.codes()}): respell it or leave it out"
       Unreadable(:no_letters) => "the name needs at least one letter or digit"
       Unreadable(:too_long) => "the name is too long to stay readable on the sign"
+      FitsInstead(other) => "the name is too long in this style, but fits with --lettering {other.typeface.name.replace("_", "-")}"
     })
   }
 

@@ -243,10 +243,39 @@ test "--palette gives the seed's picture in other inks, and changes nothing else
   })
 }
 
-test "an unknown color is refused with the known ones" with scenarios {
+test "an unknown color or style is refused with the known ones" with scenarios {
   with_tool(() => {
-    refused = run_command("Bo --palette pink -o duck.svg")
+    (option, known) = each(
+      ("--palette pink", "teal, red, green, blue, plum"),
+      ("--lettering bold", "plain, serif, italic, serif-italic"),
+    )
+
+    refused = run_command("Bo {option} -o duck.svg")
     expect refused.exit_code == 2 and refused.stdout == "" and read_file("duck.svg") is none
-    expect refused.stderr.contains("teal, red, green, blue, plum")
+    expect refused.stderr.contains(known)
+  })
+}
+
+test "only the lettering that the seed has anyway gives the same bytes" with scenarios {
+  with_tool(() => {
+    (seed, own) = each((2, "plain"), (1, "serif"), (6, "italic"), (16, "serif-italic"))
+    expected = run_command("Bo --seed {seed}")
+    for style in ["plain", "serif", "italic", "serif-italic"] {
+      chosen = run_command("Bo --seed {seed} --lettering {style}")
+      expect chosen.exit_code == 0 and (chosen == expected) == (style == own)
+    }
+  })
+}
+
+const creperie = "Crêperie et Pâtisserie Française de la Vallée Enchantée, Spécialités Régionales "
+  + "à Emporter Depuis Très Longtemps Déjà"
+
+test "a name that's too long in the chosen lettering is refused with one that fits" with scenarios {
+  with_tool(() => {
+    expect run_on(creperie, "--seed 2 --lettering serif")
+      == refusal("the name is too long in this style, but fits with --lettering plain")
+    expect run_on(creperie, "--seed 2 --lettering plain") == run_on(creperie, "--seed 2")
+    expect run_on("W".repeat(200), "--lettering serif")
+      == refusal("the name is too long to stay readable on the sign")
   })
 }
