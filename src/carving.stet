@@ -87,6 +87,7 @@ fn Story.clear(edit self, area: Shape, strips: Int) {
     @carve(stroke, 110 + milliseconds(geometry.length(stroke.route) / 3.2))
   }
 
+  @keep_luck()
   @now = max(@now, @duck.lands_at())
   @duck.face.set(@now, :calm)
 }

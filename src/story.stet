@@ -36,6 +36,8 @@ pub type Story {
   pub readonly poster: Int = 0,      // the moment that best stands for the whole cartoon
   now: Int = 0,
   rng: Rng,
+  rehearsal: List<Rng>,  // the `luck` of the chase that has no choices, if this is another
+  luck: List<Rng> = [],  // the generator after each call of `keep_luck`
 }
 
 pub fn Story.length(self) -> Int { @now }
@@ -45,6 +47,19 @@ pub fn Story.home(self) -> Point { @cast.acts[0].spot }
 
 fn milliseconds(time: F64) -> Int { time.round().to_int() else panic("a time is finite") }
 
+// How many random numbers some actions use depends on the shapes that a shop chose. Each of those
+// ends by going back to the rehearsal's numbers, so that the gags after it stay the seed's own.
+fn Story.keep_luck(edit self) {
+  if @rehearsal.get(@luck.size) is some(rehearsed) { @rng = rehearsed }
+  @luck.push(@rng)
+}
+
+fn rehearse(name: Str, seed: u64, choices: Choices) -> List<Rng> {
+  // A palette changes no shape.
+  if choices == (Choices { palette: choices.palette }) { return [] }
+  stage(name, seed).luck
+}
+
 pub fn stage(name: Str, seed: u64, choices: Choices = Choices {}) -> Story {
   var rng = random.new(seed)
   plan = design.design(name, edit rng, choices)
@@ -52,7 +67,8 @@ pub fn stage(name: Str, seed: u64, choices: Choices = Choices {}) -> Story {
   home = cast.acts[0].spot
   duck = Duck { ground: Motion(home), facing: Track(1) }
   guest = Duck { ground: Motion(block.mirror(home)), facing: Track(-1), stance: Cues(:unseen) }
-  var story = Story { design: plan, cast, duck, guest, rng, now: 200 }
+  rehearsal = rehearse(name, seed, choices)
+  var story = Story { design: plan, cast, duck, guest, rng, rehearsal, now: 200 }
 
   story.perform_gags()
   story.cut_keyline()

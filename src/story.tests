@@ -221,3 +221,36 @@ test "the block is renewed only under the fallen sign" (shop: Shop, seed: u64) {
   (turned_at, _) = story.sheet.is_block.changes[1]
   expect story.sheet.flip.at(turned_at - 1) > 0 and story.sheet.flip.at(turned_at) <= 0
 }
+
+// The cuts that the gags leave in the sky and the pond, in order.
+fn gag_marks(story: Story) -> List<Outline> {
+  spots = story.cast.acts.map(act => Rect.around([act.spot - point(0, 65)]).grown(88))
+  story.block.cuts
+    .map(cut => cut.outline)
+    .filter(outline => spots.any(spot => spot.joined(outline.bounds) == spot))
+}
+
+fn expect_same_gags(chosen: Story, seeds_own: Story) {
+  expect chosen.cast == seeds_own.cast
+  expect gag_marks(seeds_own).size >= 10
+  expect gag_marks(chosen) == gag_marks(seeds_own)
+  expect chosen.balloons.map(one => one.words) == seeds_own.balloons.map(one => one.words)
+
+  // Each later toss of a coin came out the same, such as which side of the pond goes first.
+  expect chosen.rng.stand_in() == seeds_own.rng.stand_in()
+}
+
+test "other lettering keeps the seed's gags, down to the duck's word and the stars' tilt" (
+  shop: Shop,
+  typeface: font.Typeface,
+  seed: u64,
+) {
+  chosen = stage(shop.title, seed, Choices { typeface }) catch design.FitsInstead(_) { return }
+  expect_same_gags(chosen, stage(shop.title, seed))
+}
+
+// Plain lettering once changed the marks that these gags leave.
+test "other lettering keeps the gags of seed 1" {
+  name = Shop.bakery.title
+  expect_same_gags(stage(name, 1, Choices { typeface: :plain }), stage(name, 1))
+}
