@@ -17,7 +17,7 @@ const letter_gap = 1.15
 const word_gap = 5.4
 const line_gap = 2.3
 
-pub type Unreadable = no_letters | too_long
+pub type Unreadable = no_letters | empty_line | too_long
 
 // `size` is the height of a capital.
 pub data Lettering { lines: List<List<Glyph>>, size: F64 }
@@ -126,6 +126,14 @@ fn lines_that_fit(sorts: [Sort], area: Rect, scale: F64) -> List<Line>? {
   lines
 }
 
+// The lines as they were typed, or none if they don't fit at this scale.
+fn kept_if_they_fit(sorts: [Sort], lines: [Line], area: Rect, scale: F64) -> List<Line>? {
+  width = line_width(area, scale)
+  if lines.any(line => extent(sorts[line.start..line.end]).width() > width) { return none }
+  if height(sorts, lines) * scale > area.height() { return none }
+  copy lines
+}
+
 fn centered(sorts: [Sort], lines: [Line], area: Rect, scale: F64) -> Lettering {
   var top = area.center().y - height(sorts, lines) * scale / 2, placed = List<List<Glyph>>()
   for line in lines {
@@ -143,22 +151,45 @@ fn centered(sorts: [Sort], lines: [Line], area: Rect, scale: F64) -> Lettering {
   Lettering { lines: placed, size: scale * capital_height }
 }
 
+// Each `|` starts a new line, and a name that has one breaks nowhere else.
 pub fn fit(name: Str, style: Style, area: Rect) -> Lettering {
-  var sorts = set_on_one_line(name, style)
+  var sorts = List<Sort>(), typed = List<Line>()
+  for line in name.split('|') {
+    start = sorts.size
+    sorts.append(set_on_one_line(line, style))
+    typed.push(Line { start, end: sorts.size })
+  }
+
+  has_breaks = typed.size > 1
+  if has_breaks and typed.any(line => line.start == line.end) { fail Unreadable.empty_line }
   if not sorts.any(sort => sort.glyph.is_letter_or_digit()) { fail Unreadable.no_letters }
 
   mark_long_words(edit sorts, area)
   var size = largest_capital
   while size >= smallest_capital {
     scale = size / capital_height
-    if lines_that_fit(sorts, area, scale) is some(lines) {
-      return centered(sorts, lines, area, scale)
+    fitting = if has_breaks {
+      kept_if_they_fit(sorts, typed, area, scale)
+    } else {
+      lines_that_fit(sorts, area, scale)
     }
 
+    if fitting is some(lines) { return centered(sorts, lines, area, scale) }
     size -= 1
   }
 
   fail Unreadable.too_long
+}
+
+// The name with one space in place of each `|` and the spaces beside it.
+pub fn unbroken(name: Str) -> Text {
+  var lines = name.split('|').list()
+  for at in 1..lines.size {
+    lines[at - 1] = unicode.split_suffix_where(lines[at - 1], one => one.is_space()).0
+    lines[at] = unicode.split_prefix_where(lines[at], one => one.is_space()).1
+  }
+
+  lines.join(" ")
 }
 
 // One line of the program's own words, centered on the origin.

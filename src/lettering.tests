@@ -114,3 +114,59 @@ test "a word is split only if it can't be set whole even by itself" (pieces: Pie
     expect lines.contains(word) or read_back(name[at]).contains("/")
   }
 }
+
+test read_back {
+  "The|Red Lion"                              => "THE/REDLION"
+  "B | o"                                     => "B/O"
+  "Fish|&|Chips"                              => "FISH/&/CHIPS"
+  "J. H. Whitaker & Sons | Funeral Directors" => "J.H.WHITAKER&SONS/FUNERALDIRECTORS"
+  "Stratford-upon-Avon Boats|Ltd"             => "STRATFORD-UPON-AVONBOATS/LTD"
+}
+
+expect read_back("?|!") fails Unreadable.no_letters
+expect read_back("Bo|\u{301}") fails NoGlyph { text: "\u{301}" }
+expect read_back("Bo｜Jo") fails NoGlyph { text: "｜" }
+
+// Each of these would fit if it could be broken somewhere else.
+expect read_back("{"quack ".repeat(10)}|Inn") fails Unreadable.too_long
+expect read_back("{"W".repeat(40)}|Inn") fails Unreadable.too_long
+expect read_back("A|B|C|D|E|F|G") fails Unreadable.too_long
+
+type Lines = List<Words> where 2 <= it.size <= 4
+
+test "typed lines are kept, centered, and as large as fits" (
+  lines: Lines,
+  typeface: font.Typeface,
+) {
+  texts = lines.map(words => words.map(word => word.text).join(" "))
+
+  // The largest capital that fits, going by how much room each line takes by itself.
+  extents = texts.map(text => extent(set_on_one_line(text, typeface.style)))
+  tall = extents.sum(one => one.height()) + line_gap * F64(lines.size - 1)
+  wide = (extents.map(one => one.width()).max() else panic("there are lines")) * narrowest
+  largest = (capital_height * min(area.height() / tall, area.width() / wide)).floor()
+  if largest < 28 {
+    expect fit(texts.join("|"), typeface.style, area) fails Unreadable.too_long
+    return
+  }
+
+  lettering = fit(texts.join("|"), typeface.style, area)
+  expect lettering.size.is_near(largest, 1e-6)
+  expect lettering.lines.map(line => line.map(glyph => glyph.text).join(""))
+    == texts.map(text => text.replace(" ", ""))
+  expect area.grown(0.01).joined(lettering.bounds()) == area.grown(0.01)
+
+  var floor = area.top - 1
+  for line in lettering.lines {
+    bounds = Lettering { lines: [line], size: lettering.size }.bounds()
+    expect bounds.top > floor and bounds.center().x.is_near(area.center().x, 1e-6)
+    floor = bounds.bottom
+    for glyph in line {
+      unplaced = font.glyphs(glyph.text, typeface.style)[0]
+      expect (glyph.bounds().height() / unplaced.bounds().height() * capital_height).is_near(
+        largest,
+        1e-6,
+      )
+    }
+  }
+}

@@ -14,7 +14,7 @@ import ./story
 // Makes a looping SVG cartoon of someone trying to print a shop's sign from a block with a live
 // duck on it.
 data Options {
-  name: Text,            // the shop's name
+  name: Text,            // the shop's name, in which each | starts a new line
   seed: u64 = 1,         // which chase to stage
   palette: Palette?,     // the color of the pond
   lettering: Typeface?,  // the style of the name
@@ -35,12 +35,13 @@ fn draw(options: Options) -> Text {
   name = pasted.cleaned(options.name)
   choices = Choices { palette: options.palette, typeface: options.lettering }
   staged = story.stage(name, options.seed, choices)
+  title = lettering.unbroken(name)
   if options.sign {
-    return sign.picture(name, staged.block, staged.design.palette)
+    return sign.picture(title, staged.block, staged.design.palette)
   }
 
-  if options.at is some(time) { return cartoon.still(name, staged, time.ms()) }
-  cartoon.moving(name, staged)
+  if options.at is some(time) { return cartoon.still(title, staged, time.ms()) }
+  cartoon.moving(title, staged)
 }
 
 fn report(exit_code: u8, message: Str) -> u8 {
@@ -54,6 +55,7 @@ fn main() -> u8 {
       NoGlyph(missing) =>
         "can't carve \"{missing.text}\" ({missing.codes()}): respell it or leave it out"
       Unreadable(:no_letters) => "the name needs at least one letter or digit"
+      Unreadable(:empty_line) => "the name has an empty line: each | needs something on both sides"
       Unreadable(:too_long) => "the name is too long to stay readable on the sign"
       FitsInstead(other) => "the name is too long in this style, but fits with --lettering {other.typeface.name.replace("_", "-")}"
     })

@@ -72,7 +72,7 @@ fn named_by(message: Str) -> Text? {
 }
 
 fn can_carve(name: Str) -> Bool {
-  for word in unicode.words(name) {
+  for word in unicode.words(name.replace("|", " ")) {
     _ = font.glyphs(word, font.Style {}) catch _ { return false }
   }
 
@@ -165,6 +165,8 @@ test "each invisible character changes nothing, even between a letter and its ac
 table Typed  | text: Str       | copies: Int = 1 | exit_code: Int = 0 {
   spaced     | " B&B  Cafe\u{301} "
   hyphenated | "Stratford-upon-Avon -5°"
+  broken     | "Fish | & Chips"
+  empty_line | "Fish| |Chips"  | _               | 2
   empty      | ""              | _               | 2
   uncarvable | "Ŋ\u{301} «Bo»" | _               | 2
   too_long   | "W"             | 200             | 2
@@ -277,5 +279,25 @@ test "a name that's too long in the chosen lettering is refused with one that fi
     expect run_on(creperie, "--seed 2 --lettering plain") == run_on(creperie, "--seed 2")
     expect run_on("W".repeat(200), "--lettering serif")
       == refusal("the name is too long to stay readable on the sign")
+  })
+}
+
+test "each break is one space in the title, and the spaces beside it are ignored" with scenarios {
+  with_tool(() => {
+    view = each(View.all).option
+    picture = run_on("The|Red  Lion|Inn", view).stdout
+    expect picture.contains("<title>The Red  Lion Inn</title>")
+    expect run_on("The \u{a0}| \u{200b}\tRed  Lion |Inn", view).stdout == picture
+  })
+}
+
+test "an empty line is refused" with scenarios {
+  with_tool(() => {
+    for name in ["Fish| |Chips", "Fish||Chips", "|Fish", "Fish| ", "|", "Fish|\u{200b}|Chips"] {
+      expect run_on(name, "-o duck.svg")
+        == refusal("the name has an empty line: each | needs something on both sides")
+    }
+
+    expect read_file("duck.svg") is none
   })
 }

@@ -6,5 +6,6 @@ pub table Shop | title: Str {
   accented     | "Café Müller & Søn"
   one_word     | "Ironmongery"
   dotted       | "J. 7 L.T."
+  broken       | "&|The|Red Lion Inn"
   long         | "The Quick Brown Fox Jumps Over The Lazy Dog Grooming Parlor, Tea Room and Bicycle Repair Works Since 1987"
 }

@@ -71,7 +71,7 @@ fn expect_to_read(name: Str, seed: u64) {
   pixels = printed.paint(printed.root.children, grid, 0).pixels
   scan = Scan { grid, pixels, dark: Pixel.of(staged.design.palette.dark) }
 
-  typed = unicode.upper(name.replace(" ", "")).chars.map(one => pictured(one))
+  typed = unicode.upper(name.replace(" ", "").replace("|", "")).chars.map(one => pictured(one))
   glyphs = lettering.glyphs()
   expect glyphs.size == typed.size
 

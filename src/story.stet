@@ -11,6 +11,7 @@ import ./effects { Balloon, Camera, Flying }
 import ./figures
 import ./font { Glyph }
 import ./geometry { Outline, Point, Rect, point, polar }
+import ./lettering { Unreadable }
 import ./lino { Coat }
 import ./printmaker { Printmaker, Tool }
 import ./shape { Shape, disc, oval, rectangle, sliver, union }
@@ -55,6 +56,11 @@ fn Story.keep_luck(edit self) {
 }
 
 fn rehearse(name: Str, seed: u64, choices: Choices) -> List<Rng> {
+  if name.has('|') {
+    // A name that fits only with its own breaks is rehearsed with them.
+    _ = { return stage(lettering.unbroken(name), seed).luck } catch Unreadable(:too_long) {}
+  }
+
   // A palette changes no shape.
   if choices == (Choices { palette: choices.palette }) { return [] }
   stage(name, seed).luck

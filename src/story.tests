@@ -49,7 +49,9 @@ fn expect_readable(name: Str, seed: u64) {
   story = stage(name, seed)
   glyphs = story.design.name.glyphs()
   expect glyphs.map(glyph => glyph.text).join("")
-    == font.glyphs(name.replace(" ", ""), font.Style {}).map(glyph => glyph.text).join("")
+    == font.glyphs(name.replace(" ", "").replace("|", ""), font.Style {})
+      .map(glyph => glyph.text)
+      .join("")
 
   // Nearly all of each letter's skeleton is in the dark ink.
   for glyph in glyphs {
@@ -252,5 +254,17 @@ test "other lettering keeps the seed's gags, down to the duck's word and the sta
 // Plain lettering once changed the marks that these gags leave.
 test "other lettering keeps the gags of seed 1" {
   name = Shop.bakery.title
+  expect_same_gags(stage(name, 1, Choices { typeface: :plain }), stage(name, 1))
+}
+
+test "line breaks keep the seed's gags" (seed: u64) {
+  expect_same_gags(stage("The|Old|Red|Lion", seed), stage("The Old Red Lion", seed))
+}
+
+// Left to itself, this name has a tall accent on two lines, and not just on one.
+test "a name that fits only with its own breaks is staged, and keeps its gags" {
+  (plain, accented) = ("H".repeat(14), "E" + "\u{301}".repeat(10) + "H".repeat(13))
+  name = "{plain}|{accented} {accented}|{plain} {plain}|{plain}"
+  expect stage(lettering.unbroken(name), 1) fails Unreadable.too_long
   expect_same_gags(stage(name, 1, Choices { typeface: :plain }), stage(name, 1))
 }
