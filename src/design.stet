@@ -7,9 +7,10 @@ import math { tau }
 import random { Rng }
 import ./block { face }
 import ./font { Style, Typeface }
-import ./geometry { Point, Rect, bezier, curve, mix, point, polar }
-import ./lettering { Lettering, Unreadable, caption }
-import ./shape { Placement, Shape, disc, polygon, rectangle, sliver, stroke, union }
+import ./geometry { Point, Rect, curve, mix, point, polar }
+import ./lettering { Lettering, Unreadable }
+import ./motto
+import ./shape { Placement, Shape, polygon, rectangle, sliver, stroke, union }
 
 pub const rounds = 4
 
@@ -24,14 +25,14 @@ pub table Palette | yellow: Str | orange: Str | deep: Str | dark: Str | wall: St
 
 pub fn Palette.ink(self, round: Int) -> Str { [@yellow, @orange, @deep, @dark][round] }
 
-table Motto | before: Str | after: Str {
-  mostly    | "open"      | "mostly"
-  somehow   | "open"      | "somehow"
-  come_in   | "come in"   | "duck"
-  really    | "fine"      | "really"
-  welcome   | "oops"      | "welcome"
-  open      | "yes"       | "we're open"
-}
+const stock_mottos: List<Text> = [
+  "open, mostly",
+  "open, somehow",
+  "come in, duck",
+  "fine, really",
+  "oops, welcome",
+  "yes, we're open",
+]
 
 // The edge between the orange sky and the yellow field that the name is on.
 type Skyline = awning | sunburst | clouds
@@ -129,29 +130,6 @@ fn ripples(edit rng: Rng) -> Shape {
   union(glints)
 }
 
-// A comma that's big enough to stand on, with its head at the origin.
-fn comma() -> Shape {
-  tail = curve(10, part => bezier(point(6, 2), point(12, 28), point(-12, 40), part))
-  disc(point(0, 0), 16).plus(stroke(tail, part => mix(10, 2, part)))
-}
-
-// Returns the motto's words, and the place between them for the comma's head.
-fn set_motto(motto: Motto) -> (Shape, Point) {
-  (first, second) = (caption(motto.before, 33), caption(motto.after, 33))
-  (first_width, second_width) = (first.bounds().width(), second.bounds().width())
-  squeeze = min(1, 284 / (first_width + second_width))
-  comma_x = (first_width - second_width) * squeeze / 2 - 4
-  scale = point(squeeze, 1)
-  words = union([
-    first.shape()
-      .placed(Placement { at: point(comma_x - 25 - first_width * squeeze / 2, 483), scale }),
-    second.shape()
-      .placed(Placement { at: point(comma_x + 33 + second_width * squeeze / 2, 483), scale }),
-  ])
-
-  (words.mirrored(), point(-comma_x, 494))
-}
-
 // The letters dragged down and sideways, as a signwriter shades them.
 fn extruded(letters: Shape, depth: F64) -> Shape {
   union(List.filled_by(5, step => letters.moved(point(-0.8, 1) * (depth * F64(step) / 4))))
@@ -190,8 +168,10 @@ pub fn design(name: Str, edit rng: Rng, choices: Choices = Choices {}) -> Design
   shaded = extruded(outlined, backward.size * 0.075)
   clearance = shaded.grown(7)
 
-  (words, comma_at) = set_motto(pick(edit rng, Motto.all))
-  big_comma = comma().mirrored().moved(comma_at)
+  set = motto.fit(pick(edit rng, stock_mottos)) catch _ { panic("a stock motto fits") }
+  words = set.words.placed(Placement { scale: point(-1, 1) })
+  comma_at = block.mirror(set.comma_at)
+  big_comma = motto.comma().mirrored().moved(comma_at)
 
   waves = across(120, part => waterline_y - 11 * (1 - (part * 5 * tau).sin().abs()))
   inside = rectangle(picture)
@@ -208,8 +188,8 @@ pub fn design(name: Str, edit rng: Rng, choices: Choices = Choices {}) -> Design
     keyline: inside.grown(3).minus(inside.grown(-1)),
     name_outline: outlined.minus(letters),
     motto: union([
-      words,
-      big_comma.grown(3).minus(big_comma),
+      words.shape(),
+      big_comma.grown(motto.comma_outline).minus(big_comma),
       stroke(waves, _ => 2.2).within(inside),
     ]),
     field: field.plus(breezes(edit rng)).within(land).minus(shaded),

@@ -18,6 +18,9 @@ const serif_pen = point(0.9, 0.85)
 // From the top of a capital's ink to the bottom.
 pub const capital_height = 10 + 2 * pen.y
 
+// The y that's halfway down a capital.
+pub const middle = 5.0
+
 pub data Style { has_serifs: Bool = false, slant: F64 = 0 }
 
 pub const italic = 0.14

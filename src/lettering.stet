@@ -39,9 +39,15 @@ pub fn Lettering.bounds(self) -> Rect {
 }
 
 // A glyph in its place on one endless line. A word ends at a space, or after a hyphen or dash.
-data Sort { glyph: Glyph, bounds: Rect, ends_word: Bool, may_split: Bool = false }
+pub data Sort {
+  glyph: Glyph,
+  bounds: Rect,
+  is_before_space: Bool,
+  ends_word: Bool,
+  may_split: Bool = false,
+}
 
-fn set_on_one_line(text: Str, style: Style) -> List<Sort> {
+pub fn set_on_one_line(text: Str, style: Style) -> List<Sort> {
   var sorts = List<Sort>()
   for word in unicode.words(text) {
     glyphs = font.glyphs(word, style)
@@ -49,10 +55,11 @@ fn set_on_one_line(text: Str, style: Style) -> List<Sort> {
       gap = if at == 0 { word_gap } else { letter_gap }
       x = if sorts.last() is some(before) { before.glyph.advance_to(glyph) + gap } else { 0.0 }
       placed = glyph.placed(Placement { at: point(x, 0) })
+      is_before_space = at == glyphs.size - 1
 
       // A dash at the start of a word is a minus sign.
-      ends_word = at == glyphs.size - 1 or (at > 0 and glyph.is_dash())
-      sorts.push(Sort { bounds: placed.bounds(), glyph: placed, ends_word })
+      ends_word = is_before_space or (at > 0 and glyph.is_dash())
+      sorts.push(Sort { bounds: placed.bounds(), glyph: placed, is_before_space, ends_word })
     }
   }
 
