@@ -50,7 +50,7 @@ pub const sky_spots = [point(-254, 156), point(-85, 156), point(85, 156), point(
 pub const pond_spots = [point(-262, 545), point(262, 545)]
 
 // What a shop has chosen for its sign. The rest is left to the seed.
-pub data Choices { palette: Palette? = none, typeface: Typeface? = none }
+pub data Choices { palette: Palette? = none, typeface: Typeface? = none, motto: Text? = none }
 
 // The name is too long in the chosen lettering. This is the first that it does fit in.
 pub data FitsInstead { typeface: Typeface }
@@ -115,14 +115,17 @@ fn breezes(edit rng: Rng) -> Shape {
   union(flicks)
 }
 
-// The sky's reflection in the pond, above and below the motto.
-fn ripples(edit rng: Rng) -> Shape {
+// The sky's reflection in the pond, wherever the motto leaves room for it.
+fn ripples(edit rng: Rng, words: Lettering) -> Shape {
+  taken = words.glyphs().map(glyph => glyph.bounds().grown(6))
   var glints = List<Shape>()
   for y in [444.0, 453.0, 515.0, 526.0, 537.0, 546.0] {
     var x = between(edit rng, -178, -150)
     while x < 116 {
       length = between(edit rng, 30, 64)
-      glints.push(sliver(point(x, y), point(x + length, y), 1.2, between(edit rng, 1, 6)))
+      glint = sliver(point(x, y), point(x + length, y), 1.2, between(edit rng, 1, 6))
+      bounds = glint.bounds()
+      if taken.all(letter => letter.overlap(bounds).is_empty()) { glints.push(glint) }
       x += length + between(edit rng, 12, 46)
     }
   }
@@ -168,7 +171,8 @@ pub fn design(name: Str, edit rng: Rng, choices: Choices = Choices {}) -> Design
   shaded = extruded(outlined, backward.size * 0.075)
   clearance = shaded.grown(7)
 
-  set = motto.fit(pick(edit rng, stock_mottos)) catch _ { panic("a stock motto fits") }
+  seeds_motto = pick(edit rng, stock_mottos)
+  set = motto.fit(choices.motto else seeds_motto)
   words = set.words.placed(Placement { scale: point(-1, 1) })
   comma_at = block.mirror(set.comma_at)
   big_comma = motto.comma().mirrored().moved(comma_at)
@@ -194,7 +198,7 @@ pub fn design(name: Str, edit rng: Rng, choices: Choices = Choices {}) -> Design
     ]),
     field: field.plus(breezes(edit rng)).within(land).minus(shaded),
     sky: land.minus(shaded).plus(gleams(backward)),
-    reflection: ripples(edit rng).minus(big_comma.grown(12)),
+    reflection: ripples(edit rng, words).minus(big_comma.grown(12)),
     shade: shaded.grown(1.5).minus(letters),
     pond: inside.within(below(waves)).minus(big_comma.grown(1.5)),
   }

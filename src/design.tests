@@ -96,3 +96,19 @@ test "chosen lettering is never swapped, and its refusal names the first that fi
     expect planned(name, seed, choices) fails Unreadable.too_long
   }
 }
+
+test "a motto changes only the pond, and takes ripples away without moving the others" (seed: u64) {
+  own = planned("Bo", seed, Choices {})
+  chosen = planned("Bo", seed, Choices { motto: "Family butchers since 1987" })
+  expect Design {
+    ..chosen,
+    perch: own.perch,
+    motto: own.motto,
+    reflection: own.reflection,
+    pond: own.pond,
+  } == own
+
+  :difference(:union(kept), _) = chosen.reflection else panic("it's the ripples, less the comma")
+  :difference(:union(all_of_them), _) = own.reflection else panic("and so is this")
+  expect kept.size < all_of_them.size and kept.all(ripple => all_of_them.has(ripple))
+}

@@ -1,5 +1,5 @@
-// hold-still-duck NAME [--seed N] [--palette COLOR] [--lettering STYLE] [-o FILE] [--sign | --at
-// TIME]
+// hold-still-duck NAME [--seed N] [--motto TEXT] [--palette COLOR] [--lettering STYLE] [-o FILE]
+// [--sign | --at TIME]
 import cli
 import io
 import system
@@ -7,6 +7,7 @@ import ./cartoon
 import ./design { Choices, FitsInstead, Palette }
 import ./font { NoGlyph, Typeface }
 import ./lettering { Unreadable }
+import ./motto { BadMotto }
 import ./pasted
 import ./sign
 import ./story
@@ -16,6 +17,7 @@ import ./story
 data Options {
   name: Text,            // the shop's name, in which each | starts a new line
   seed: u64 = 1,         // which chase to stage
+  motto: Text?,          // the words under the name
   palette: Palette?,     // the color of the pond
   lettering: Typeface?,  // the style of the name
   out: cli.File?,        // save the SVG here instead of printing it
@@ -26,6 +28,7 @@ data Options {
 Options is cli.Cli {
   name as "NAME",
   seed as "-s --seed",
+  motto as "--motto TEXT",
   palette as "--palette COLOR",
   lettering as "--lettering STYLE",
   out as "-o --out"
@@ -33,7 +36,12 @@ Options is cli.Cli {
 
 fn draw(options: Options) -> Text {
   name = pasted.cleaned(options.name)
-  choices = Choices { palette: options.palette, typeface: options.lettering }
+  choices = Choices {
+    palette: options.palette,
+    typeface: options.lettering,
+    motto: options.motto.map(text => pasted.cleaned(text)),
+  }
+
   staged = story.stage(name, options.seed, choices)
   title = lettering.unbroken(name)
   if options.sign {
@@ -48,16 +56,22 @@ fn report(exit_code: u8, message: Str) -> u8 {
   io.report(exit_code, "hold-still-duck: {system.unquoted_line(message)}")
 }
 
+fn describe(missing: NoGlyph, place: Str) -> Text {
+  "can't carve \"{missing.text}\" ({missing.codes()}){place}: respell it or leave it out"
+}
+
 fn main() -> u8 {
   options = cli.read<Options>("hold-still-duck") catch e { return cli.report(e) }
   picture = draw(options) catch e {
     return report(2, match e {
-      NoGlyph(missing) =>
-        "can't carve \"{missing.text}\" ({missing.codes()}): respell it or leave it out"
+      NoGlyph(missing) => describe(missing, "")
       Unreadable(:no_letters) => "the name needs at least one letter or digit"
       Unreadable(:empty_line) => "the name has an empty line: each | needs something on both sides"
       Unreadable(:too_long) => "the name is too long to stay readable on the sign"
       FitsInstead(other) => "the name is too long in this style, but fits with --lettering {other.typeface.name.replace("_", "-")}"
+      BadMotto(:no_glyph(missing)) => describe(missing, " in the motto")
+      BadMotto(:no_letters) => "the motto needs at least one letter or digit"
+      BadMotto(:too_long) => "the motto is too long to stay readable on the sign"
     })
   }
 

@@ -301,3 +301,74 @@ test "an empty line is refused" with scenarios {
     expect read_file("duck.svg") is none
   })
 }
+
+fn with_motto(name: Str, text: Str, options: Str = "") -> CommandResult {
+  run_on(name, "--motto={shlex.quote(text)} {options}")
+}
+
+test "choosing what the seed would have picked gives the same bytes" with scenarios {
+  with_tool(() => {
+    options = "--palette blue --lettering serif -o same.svg"
+    expect with_motto("Bakery", "Come in, du\u{ad}ck", options) == CommandResult {}
+    expect read_file("same.svg") == run_on("Bakery").stdout
+  })
+}
+
+test "each stock motto is set as the seed sets it, however it's typed" with scenarios {
+  with_tool(() => {
+    (seed, text) = each(
+      (6, "Open, mostly"),
+      (21, "OPEN, SOMEHOW"),
+      (1, " come\u{a0}in,\u{200b}  duck "),
+      (3, "ﬁne, really"),
+      (2, "Oops, welcome"),
+      (4, "Yes, we’re open"),
+    )
+
+    expected = run_on("Bo", "--seed {seed}")
+    expect with_motto("Bo", text, "--seed {seed}") == expected
+    expect with_motto("Bo", "{text}!", "--seed {seed}").stdout != expected.stdout
+  })
+}
+
+test "a motto's refusals say so, and save nothing" with scenarios {
+  with_tool(() => {
+    for (text, message) in [
+      ("Fresh™, always", "can't carve \"™\" (U+2122) in the motto: respell it or leave it out"),
+      ("Fish|chips", "can't carve \"|\" (U+007C) in the motto: respell it or leave it out"),
+      ("", "the motto needs at least one letter or digit"),
+      ("\u{200b}º, !", "the motto needs at least one letter or digit"),
+    ] {
+      expect with_motto("Bakery", text, "-o duck.svg") == refusal(message)
+    }
+
+    expect with_motto("Bakery", "Fresh bread, baked daily. ".repeat(6), "-o duck.svg")
+      == refusal("the motto is too long to stay readable on the sign")
+    expect read_file("duck.svg") is none
+  })
+}
+
+test "a bad name is reported before a bad motto" with scenarios {
+  with_tool(() => {
+    name = each("Ŋ", "?!", "Fish||Chips", "W".repeat(200), creperie)
+    expected = run_on(name, "--lettering serif")
+    expect expected.exit_code == 2 and not expected.stderr.contains("motto")
+    for text in ["™", "", "W".repeat(60)] {
+      expect with_motto(name, text, "--lettering serif") == expected
+    }
+  })
+}
+
+test "the choices work together, in the cartoon, the sign and a frame" with scenarios {
+  with_tool(() => {
+    (name, title) = ("Padaria|1º de Maio", "Padaria 1º de Maio")
+    text = "Pão quente, todos os dias"
+    staged = story.stage(name, 1, Choices { palette: :plum, typeface: :italic, motto: text })
+    options = "--palette plum --lettering italic"
+    expect with_motto(name, text, options).stdout == cartoon.moving(title, staged)
+    expect with_motto(name, text, "{options} --at 30s").stdout
+      == cartoon.still(title, staged, 30_000)
+    expect with_motto(name, text, "{options} --sign").stdout
+      == sign.picture(title, staged.block, :plum)
+  })
+}
