@@ -14,6 +14,9 @@ const usual_y = 483.0
 const smallest_capital = face.height() / 30
 const largest_capital = 33.0
 
+// Two lines any larger than this would crowd the waves and the frame.
+const largest_on_two_lines = 26.0
+
 // Letters are squeezed sideways by the first of these, or as far as the second to fit a row.
 const usual_squeeze = 0.9
 const narrowest = 0.8
@@ -115,6 +118,8 @@ fn stacked(rows: [Row], size: F64) -> Motto? {
 
 // Sets the sorts before `split` on one line, and any others on a second.
 fn set_split(sorts: [Sort], big: Int?, split: Int, size: F64) -> Motto? {
+  if split < sorts.size and size > largest_on_two_lines { return none }
+
   var rows: List<Row> = [try set_row(sorts[..split], big, size)]
   if split < sorts.size {
     rows.push(try set_row(sorts[split..], big.map(at => at - split), size))

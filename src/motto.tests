@@ -112,3 +112,8 @@ test "a motto stays in its part of the pond, and nothing in it overlaps" (phrase
     }
   }
 }
+
+test "two ordinary lines leave some pond above and below them" {
+  words = fit(each("Pão quente, todos os dias", "Fresh bread, baked daily")).words
+  expect words.lines.size == 2 and words.bounds().top > 436 and words.bounds().bottom < 543
+}
