@@ -18,8 +18,13 @@ fn vertical_extent(outline: Outline, left: F64, right: F64) -> Rect {
 }
 
 // Scribbles up and down across a shape, leftward if `heading` is -1 and rightward if it's 1.
-fn scribble(area: Shape, width: F64, heading: F64 = -1) -> Stroke {
-  outline = trace.outline(area.within(rectangle(face)))
+fn scribble(
+  area: Shape,
+  width: F64,
+  heading: F64 = -1,
+  spacing: F64 = trace.usual_spacing,
+) -> Stroke {
+  outline = trace.outline(area.within(rectangle(face)), spacing)
   bounds = outline.bounds
   var route = List<Point>()
   if not bounds.is_empty() {
@@ -69,14 +74,14 @@ fn Story.throw_curl(edit self, time: Int) {
 }
 
 // Cuts away a large area a strip at a time, starting on the duck's side and driving it across.
-fn Story.clear(edit self, area: Shape, strips: Int) {
+fn Story.clear(edit self, area: Shape, strips: Int, spacing: F64 = trace.usual_spacing) {
   bounds = area.bounds().overlap(face)
   heading = if @duck.spot().x > bounds.center().x { -1.0 } else { 1.0 }
   pitch = bounds.width() / F64(strips)
   for number in 0..strips {
     x = bounds.center().x + heading * (pitch * (F64(number) + 0.5) - bounds.width() / 2)
     strip = Rect { ..face, left: x - pitch / 2, right: x + pitch / 2 }.grown(2)
-    stroke = scribble(area.within(rectangle(strip)), 66, heading)
+    stroke = scribble(area.within(rectangle(strip)), 66, heading, spacing)
 
     // A short name leaves some strips with nothing in them.
     if stroke.route.is_empty() { continue }

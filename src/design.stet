@@ -58,15 +58,16 @@ pub data FitsInstead { typeface: Typeface }
 pub data Design {
   palette: Palette,
   name: Lettering,
-  perch: Point,         // the top of the comma
-  keyline: Shape,       // round 0
-  name_outline: Shape,  // round 0
-  motto: Shape,         // round 0
-  field: Shape,         // round 1
-  sky: Shape,           // round 2
-  reflection: Shape,    // round 2
-  shade: Shape,         // round 3
-  pond: Shape,          // round 3
+  perch: Point,           // the top of the comma
+  has_small_motto: Bool,  // if so, it takes finer carving to keep its accents apart
+  keyline: Shape,         // round 0
+  name_outline: Shape,    // round 0
+  motto: Shape,           // round 0
+  field: Shape,           // round 1
+  sky: Shape,             // round 2
+  reflection: Shape,      // round 2
+  shade: Shape,           // round 3
+  pond: Shape,            // round 3
 }
 
 pub fn between(edit rng: Rng, low: F64, high: F64) -> F64 { mix(low, high, rng.float()) }
@@ -189,6 +190,7 @@ pub fn design(name: Str, edit rng: Rng, choices: Choices = Choices {}) -> Design
     palette: choices.palette else seeds_palette,
     name: backward,
     perch: comma_at - point(0, 11),
+    has_small_motto: set.words.size < motto.largest_capital,
     keyline: inside.grown(3).minus(inside.grown(-1)),
     name_outline: outlined.minus(letters),
     motto: union([

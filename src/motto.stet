@@ -12,7 +12,7 @@ const area = Rect { left: -171, top: 429, right: 171, bottom: 550 }
 const usual_y = 483.0
 
 const smallest_capital = face.height() / 30
-const largest_capital = 33.0
+pub const largest_capital = 33.0
 
 // Two lines any larger than this would crowd the waves and the frame.
 const largest_on_two_lines = 26.0
@@ -83,7 +83,7 @@ fn set_row(sorts: [Sort], big: Int?, size: F64) -> Row? {
     size / capital_height,
   )
 
-  // The smallest letters would run together if they were squeezed any more than usual.
+  // The smallest letters would be hard to tell apart if they were squeezed any more than usual.
   if scale.x < max(size * narrowest, smallest_capital * usual_squeeze) / capital_height {
     return none
   }

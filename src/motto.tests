@@ -55,7 +55,6 @@ test "tall accents shrink a motto to a thirtieth of the block's height, and no f
   expect fit("A{"\u{301}".repeat(15)}, b") fails BadMotto.too_long
 }
 
-// Shapes are traced every 1.5 units, so a narrower gap could be missed.
 test "the letters of the longest line that fits don't run together" {
   var text = "I"
   loop {

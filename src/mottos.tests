@@ -1,4 +1,6 @@
 // Mottos of many shapes, for tests. They're in capitals, and a word with a letter has an ASCII one.
+import ./motto
+
 pub table Word | text: Str {
   short        | "I"
   stems        | "HILL"
@@ -21,3 +23,16 @@ pub table Word | text: Str {
 pub type Phrase = List<Word> where 1 <= it.size <= 6
 
 pub fn words(phrase: Phrase) -> List<Text> { phrase.map(word => "{word.text}") }
+
+// A motto that's accepted: as much of the phrase as fits, with a letter if it has none.
+pub fn fitting(phrase: Phrase) -> Text {
+  var kept = words(phrase)
+  loop {
+    _ = motto.fit(kept.join(" ")) catch e {
+      if e is :too_long { _ = kept.pop() } else { kept.insert(0, "A") }
+      continue
+    }
+
+    return kept.join(" ")
+  }
+}

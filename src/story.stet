@@ -79,7 +79,11 @@ pub fn stage(name: Str, seed: u64, choices: Choices = Choices {}) -> Story {
   story.perform_gags()
   story.cut_keyline()
   story.clear(plan.name_outline, 3)
-  story.clear(plan.motto, 2)
+  story.clear(
+    plan.motto,
+    2,
+    if plan.has_small_motto { trace.fine_spacing } else { trace.usual_spacing },
+  )
   story.print()
 
   story.perform_gags()

@@ -1,3 +1,5 @@
+import ./motto
+import ./mottos { Phrase }
 import ./shops { Shop }
 
 // Points spread over the whole block.
@@ -100,14 +102,17 @@ test "the dark ink stops at the edge of small letters" {
   expect just_outside.count(at => inks_at(story, at) == 4) * 100 < just_outside.size
 }
 
-test "the duck never stands on lino that isn't there" (shop: Shop, seed: u64) {
-  story = stage(shop.title, seed)
+fn expect_lino_underfoot(story: Story) {
   bird = story.duck
   for time in 0..story.renewed_at by 15 {
     if bird.stance.at(time) is :on_lino and bird.lift.at(time) == 0 {
       expect story.block.has_lino(bird.ground.at(time), time)
     }
   }
+}
+
+test "the duck never stands on lino that isn't there" (shop: Shop, seed: u64) {
+  expect_lino_underfoot(stage(shop.title, seed))
 }
 
 // How much of a mark, in percent, is left showing exactly this many inks.
@@ -224,10 +229,10 @@ test "the block is renewed only under the fallen sign" (shop: Shop, seed: u64) {
   expect story.sheet.flip.at(turned_at - 1) > 0 and story.sheet.flip.at(turned_at) <= 0
 }
 
-// The cuts that the gags leave in the sky and the pond, in order.
+// The cuts that the gags leave in the sky and the pond, in order. The last round has no gags.
 fn gag_marks(story: Story) -> List<Outline> {
   spots = story.cast.acts.map(act => Rect.around([act.spot - point(0, 65)]).grown(88))
-  story.block.cuts
+  story.block.cuts[..story.block.impressions[2].cut_count]
     .map(cut => cut.outline)
     .filter(outline => spots.any(spot => spot.joined(outline.bounds) == spot))
 }
@@ -267,4 +272,85 @@ test "a name that fits only with its own breaks is staged, and keeps its gags" {
   name = "{plain}|{accented} {accented}|{plain} {plain}|{plain}"
   expect stage(lettering.unbroken(name), 1) fails Unreadable.too_long
   expect_same_gags(stage(name, 1, Choices { typeface: :plain }), stage(name, 1))
+}
+
+test "a motto keeps the seed's gags" (phrase: Phrase, seed: u64) {
+  expect_same_gags(stage("Bo", seed, Choices { motto: mottos.fitting(phrase) }), stage("Bo", seed))
+}
+
+// Each letter and accent is bare paper, with nothing but pond in a band around it.
+fn expect_untouched(text: Str, seed: u64) {
+  story = stage("Bo", seed, Choices { motto: text })
+  words = motto.fit(text).words.shape().mirrored()
+  (inside, near) = (trace.outline(words.grown(-0.5)), trace.outline(words.grown(0.8)))
+  expect inside.rings.flat_map(ring => ring).all(at => inks_at(story, at) == 0)
+  for margin in [1.5, 2.5] {
+    band = trace.outline(words.grown(margin)).rings.flat_map(ring => ring)
+    expect band.filter(at => not near.covers(at) and inks_at(story, at) != 3) == []
+  }
+}
+
+test "nothing touches the motto's letters or accents" (phrase: Phrase, seed: u64) {
+  expect_untouched(mottos.fitting(phrase), seed)
+}
+
+test "no gag's mark touches the widest mottos, on either side of the pond" {
+  set_time_limit(120s)
+  var tried = Set<(casting.Gag, Bool)>()
+  for seed in 0..150 {
+    var rng = random.new(u64(seed))
+    _ = design.design("Bo", edit rng)
+    act = casting.cast(edit rng).acts.first_where(one => one.round == 2 and one.gag is not :feet)
+      else panic("the pond has a second gag")
+    if tried.has((act.gag, act.spot.x < 0)) { continue }
+
+    tried.add((act.gag, act.spot.x < 0))
+    for text in ["H, {"H".repeat(16)} {"H".repeat(22)}", "{"H".repeat(22)} {"H".repeat(16)}, H"] {
+      expect motto.fit(text).words.bounds().width() > 341
+      expect_untouched(text, u64(seed))
+    }
+
+    if tried.size == 12 { break }
+  }
+
+  expect tried.size == 12
+}
+
+fn expect_to_end_on_the_comma(name: Str, seed: u64, choices: Choices) {
+  story = stage(name, seed, choices)
+  expect_lino_underfoot(story)
+
+  feet = story.duck.ground.at(story.poster)
+  head = block.mirror(motto.fit(choices.motto else panic("there's a motto")).comma_at)
+  expect story.duck.stance.at(story.poster) is :on_lino and story.duck.lift.at(story.poster) == 0
+  expect (feet - head).length() < 16 and story.block.has_lino(feet, story.poster)
+
+  // The whole comma is left, and nothing else in the pond.
+  big_comma = motto.comma().mirrored().moved(head)
+  (core, around) = (trace.outline(big_comma.grown(-1)), trace.outline(big_comma.grown(1)))
+  expect core.rings.flat_map(ring => ring).all(at => inks_at(story, at) == 4)
+  pond = Rect { ..design.picture, top: 426 }
+  expect samples().all(at => not pond.holds(at) or around.covers(at) or inks_at(story, at) < 4)
+}
+
+test "whatever is chosen, the duck has lino under it, and ends up on the big comma" (
+  shop: Shop,
+  phrase: Phrase,
+  typeface: font.Typeface?,
+  seed: u64,
+) {
+  choices = Choices { typeface, motto: mottos.fitting(phrase) }
+  expect_to_end_on_the_comma(shop.title, seed, choices) catch design.FitsInstead(_) {}
+}
+
+test "the duck ends up on a big comma at either edge of the motto, or at its top or bottom" {
+  long = "H".repeat(18)
+  text = each(
+    "I, {long} {long}",
+    "{long}I, {long}",
+    "{long} I, {long}",
+    "{long} {long}, I",
+    "{long} {long}",
+  )
+  expect_to_end_on_the_comma("Bo", each(1, 2), Choices { motto: text })
 }

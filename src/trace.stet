@@ -4,7 +4,9 @@ import ./geometry {
 }
 import ./shape { Nib, Shape }
 
-const spacing = 1.5
+// The distance between samples. A gap that's narrower than this may be missed.
+pub const usual_spacing = 1.5
+pub const fine_spacing = 0.5
 
 // Distances only matter near an edge, so they aren't measured beyond this.
 const reach = 3.0
@@ -13,22 +15,23 @@ const reach = 3.0
 const tolerance = 0.22
 
 // The distance from each sample to the shape's edge, which is negative inside the shape.
-type Grid { origin: Point, columns: Size, rows: Size, distances: List<F64> }
+type Grid { origin: Point, spacing: F64, columns: Size, rows: Size, distances: List<F64> }
 
 fn whole(number: F64) -> Int { number.to_int() else panic("a shape has finite coordinates") }
 
-// Every grid is on the same lattice, so two shapes that share an edge agree on where it is.
-fn Grid.around(bounds: Rect) -> Grid {
+// Grids of one spacing are on the same lattice, so two shapes that share an edge agree on it.
+fn Grid.around(bounds: Rect, spacing: F64) -> Grid {
   area = bounds.grown(reach + spacing)
   origin = point((area.left / spacing).floor(), (area.top / spacing).floor()) * spacing
   columns = whole(((area.right - origin.x) / spacing).ceil()) + 1
   rows = whole(((area.bottom - origin.y) / spacing).ceil()) + 1
-  Grid { origin, columns, rows, distances: List.filled(columns * rows, reach) }
+  Grid { origin, spacing, columns, rows, distances: List.filled(columns * rows, reach) }
 }
 
 fn Grid.blank(self) -> Grid {
   Grid {
     origin: @origin,
+    spacing: @spacing,
     columns: @columns,
     rows: @rows,
     distances: List.filled(@distances.size, reach),
@@ -36,7 +39,7 @@ fn Grid.blank(self) -> Grid {
 }
 
 fn Grid.position(self, column: Int, row: Int) -> Point {
-  @origin + point(F64(column), F64(row)) * spacing
+  @origin + point(F64(column), F64(row)) * @spacing
 }
 
 // The samples that are within reach of a rectangle. `right` and `bottom` are one past the last.
@@ -45,10 +48,10 @@ data Window { left: Int, top: Int, right: Int, bottom: Int }
 fn Grid.window(self, bounds: Rect) -> Window {
   area = bounds.grown(reach)
   Window {
-    left: ((area.left - @origin.x) / spacing).to_int_clamped(0, @columns),
-    top: ((area.top - @origin.y) / spacing).to_int_clamped(0, @rows),
-    right: ((area.right - @origin.x) / spacing + 1).to_int_clamped(0, @columns),
-    bottom: ((area.bottom - @origin.y) / spacing + 1).to_int_clamped(0, @rows),
+    left: ((area.left - @origin.x) / @spacing).to_int_clamped(0, @columns),
+    top: ((area.top - @origin.y) / @spacing).to_int_clamped(0, @rows),
+    right: ((area.right - @origin.x) / @spacing + 1).to_int_clamped(0, @columns),
+    bottom: ((area.bottom - @origin.y) / @spacing + 1).to_int_clamped(0, @rows),
   }
 }
 
@@ -179,11 +182,11 @@ fn add_simplified(edit kept: List<Point>, line: [Point]) {
   add_simplified(edit kept, line[farthest..])
 }
 
-pub fn outline(shape: Shape) -> Outline {
+pub fn outline(shape: Shape, spacing: F64 = usual_spacing) -> Outline {
   bounds = shape.bounds()
   if bounds.is_empty() { return Outline([]) }
 
-  var grid = Grid.around(bounds)
+  var grid = Grid.around(bounds, spacing)
   grid.paint(shape)
 
   var next = grid.next_links(), rings = List<List<Point>>()
