@@ -1,5 +1,8 @@
 // These read the finished SVG, since that's what a viewer gets.
+import ./design { Choices, Palette }
+import ./font { Typeface }
 import ./geometry { Rect }
+import ./mottos { Phrase }
 import ./painter { Grid, Picture, Pixel }
 import ./player { Animation, Element, Value, just_after, just_before }
 import ./sheet
@@ -162,13 +165,9 @@ fn wrong_points(pixels: [Pixel], expected: [Pixel], grid: Grid) -> List<geometry
   wrong
 }
 
-test "the sign, in the cartoon and by itself, is the inked blocks mirrored and stacked" (
-  shop: Shop,
-  seed: u64,
-) {
-  staged = story.stage(shop.title, seed)
+fn expect_stacked_impressions(name: Str, staged: Story) {
   palette = staged.design.palette
-  cartoon = Picture.of(moving(shop.title, staged))
+  cartoon = Picture.of(moving(name, staged))
 
   var stack = List.filled(over_sheet.size(), Pixel.of(sign.paper))
   for round, ink in [palette.yellow, palette.orange, palette.deep, palette.dark] {
@@ -189,10 +188,17 @@ test "the sign, in the cartoon and by itself, is the inked blocks mirrored and s
 
   expect wrong_points(hanging_sheet(cartoon, staged.poster), stack, over_sheet) == []
 
-  alone = Picture.of(sign.picture(shop.title, staged.block, palette))
+  alone = Picture.of(sign.picture(name, staged.block, palette))
   painting = alone.paint(alone.root.children, over_sheet, 0)
   expect wrong_points(painting.pixels, stack, over_sheet) == [] and painting.left_out == []
   expect alone.root.get("viewBox") == "-386 -26 772 622"
+}
+
+test "the sign, in the cartoon and by itself, is the inked blocks mirrored and stacked" (
+  shop: Shop,
+  seed: u64,
+) {
+  expect_stacked_impressions(shop.title, story.stage(shop.title, seed))
 }
 
 // Just before and after each time that the block's mask changes course, and halfway between those.
@@ -218,9 +224,8 @@ fn carving_times(cartoon: Picture, until: Int) -> List<F64> {
   times
 }
 
-test "no lino comes back in the moving cartoon until the block is renewed" (shop: Shop, seed: u64) {
-  staged = story.stage(shop.title, seed)
-  cartoon = Picture.of(moving(shop.title, staged))
+fn expect_no_lino_back(name: Str, staged: Story) {
+  cartoon = Picture.of(moving(name, staged))
   surface = in_room(cartoon, "surface")
   grid = Grid { area: block.face, columns: 34, rows: 26 }
 
@@ -240,6 +245,10 @@ test "no lino comes back in the moving cartoon until the block is renewed" (shop
   expect before.count(pixel => pixel.alpha > 0) < grid.size() / 2
 }
 
+test "no lino comes back in the moving cartoon until the block is renewed" (shop: Shop, seed: u64) {
+  expect_no_lino_back(shop.title, story.stage(shop.title, seed))
+}
+
 fn shift(element: Element, time: F64) -> List<F64> {
   Value.of(element.at("transform", time) else panic("it's moved")).numbers
 }
@@ -254,9 +263,8 @@ fn standing_at(cartoon: Picture, time: F64) -> geometry.Point? {
   geometry.point(shift(placed, time)[0], shift(placed, time)[1])
 }
 
-test "the moving cartoon has lino under the duck's feet, up to the comma" (shop: Shop, seed: u64) {
-  staged = story.stage(shop.title, seed)
-  cartoon = Picture.of(moving(shop.title, staged))
+fn expect_lino_under_feet(name: Str, staged: Story) {
+  cartoon = Picture.of(moving(name, staged))
   surface = in_room(cartoon, "surface")
 
   var stood = 0
@@ -270,6 +278,10 @@ test "the moving cartoon has lino under the duck's feet, up to the comma" (shop:
   expect stood > 30
   expect standing_at(cartoon, F64(staged.poster)) is some(last)
     and (last - staged.design.perch).length() < 0.1
+}
+
+test "the moving cartoon has lino under the duck's feet, up to the comma" (shop: Shop, seed: u64) {
+  expect_lino_under_feet(shop.title, story.stage(shop.title, seed))
 }
 
 // The attributes that jump from one time to another, in the parts of an element that are shown.
@@ -319,4 +331,18 @@ test "nothing shows at the change of block, or at the join" (shop: Shop, seed: u
 
   // Ending as it began isn't enough, since a value could get there by a jump at the last moment.
   expect jumps(cartoon.root, F64(staged.length() - 10), 10) == []
+}
+
+test "whatever is chosen, the sign is the block's impressions, and the duck has lino under it" (
+  phrase: Phrase,
+  palette: Palette,
+  typeface: Typeface,
+  seed: u64,
+) {
+  set_time_limit(120s)
+  staged =
+    story.stage("The|Red Lion", seed, Choices { palette, typeface, motto: mottos.fitting(phrase) })
+  expect_stacked_impressions("The Red Lion", staged)
+  expect_no_lino_back("The Red Lion", staged)
+  expect_lino_under_feet("The Red Lion", staged)
 }

@@ -372,3 +372,27 @@ test "the choices work together, in the cartoon, the sign and a frame" with scen
       == sign.picture(title, staged.block, :plum)
   })
 }
+
+test "an undertaker gets two lines of upright serifs, a green pond and an ornament" with scenarios {
+  with_tool(() => {
+    name = "J. H. Whitaker & Sons | Funeral Directors"
+    options = "--seed 5 --palette green --lettering serif --sign -o whitaker.svg"
+    expect with_motto(name, "Est. 1887", options) == CommandResult {}
+
+    staged = story.stage(name, 5, Choices { palette: :green, typeface: :serif, motto: "Est. 1887" })
+    expect read_file("whitaker.svg")
+      == sign.picture("J. H. Whitaker & Sons Funeral Directors", staged.block, :green)
+    expect staged.design.name.lines.size == 2 and staged.design.perch.x == 0
+  })
+}
+
+test "a pub gets its own lines and motto" with scenarios {
+  with_tool(() => {
+    text = "1,000 ales, no ducks"
+    expect with_motto("The|Red Lion", text, "--seed 8 --sign -o lion.svg") == CommandResult {}
+
+    staged = story.stage("The|Red Lion", 8, Choices { motto: text })
+    expect read_file("lion.svg")
+      == sign.picture("The Red Lion", staged.block, staged.design.palette)
+  })
+}

@@ -34,5 +34,18 @@ expect_text out '</svg>'
 expect_exit 2 "$PROGRAM" "$(yes Quack | head -n 10000 | tr '\n' ' ')"
 expect_text err 'too long'
 
+# The same with every choice, for the most lines and about the longest motto.
+line='Duck Duck Duck Duck Duck Duck'
+expect_exit 0 "$PROGRAM" "$line|$line|$line|$line|$line|$line" --palette plum --lettering italic \
+  --motto 'Purveyors of fine hams to the gentry since 1887'
+expect_text out '</svg>'
+expect_exit 2 "$PROGRAM" "$(yes Quack | head -n 10000 | tr '\n' '|')Quack"
+expect_text err 'too long'
+expect_exit 2 "$PROGRAM" Bo --motto "$(yes Quack, | head -n 10000 | tr '\n' ' ')"
+expect_text err 'motto is too long'
+
 expect_exit 0 "$PROGRAM" --help
 expect_text out usage
+for choice in '|' --motto 'teal, red, green, blue, plum' 'plain, serif, italic, serif-italic'; do
+  expect_text out "$choice"
+done
