@@ -30,7 +30,8 @@ None.
   somewhere on each side. It stands where it was typed, and other commas are of ordinary size. With no such
   comma, the words are centered, and the big comma stands alone beneath them.
 - A motto is in plain capitals, whatever the name's lettering. It takes two lines if that makes it larger,
-  and breaks only at a space, never just before the big comma. Ripples that would come near it are left out.
+  though two are never as large as a stock motto. It breaks only at a space, and never just before the big
+  comma. Ripples that would come near it are left out.
 - A motto is too long if its capitals would be under a thirtieth of the block's height, for any name and
   seed. The big comma never shrinks, so there's less room for accents when it stands beneath two lines.
 - Zero has no mark, so it differs from O only in width.
@@ -47,7 +48,8 @@ None.
 - An unknown color or style is refused with the list of known ones. Every refusal has exit code 2, and
   prints and saves no picture.
 - The gags' details are the seed's too, such as the word that the duck answers back with and the tilt of
-  its stars. But the bite is out of the last letter of the top line, so it moves if a choice changes that line.
+  its stars. But the bite is out of the last letter of the top line that has one,
+  so it moves if a choice changes that line.
 - º, ª and ° are carved small, with their tops level with the capitals'. º and ª have a bar under them,
   and ° has none. One with an accent is refused.
 - Ligatures, Roman numerals and letters in fancy typefaces are spelled out in plain capitals. Other raised,

@@ -25,6 +25,25 @@ a letter with two accents below it, you get the code of the first one:
 Soft hyphens, zero-width spaces and the other invisible characters that NOTES.md lists are dropped from a
 name, so you can paste one. If it starts with a dash, put it last, after `--`.
 
+## Wording and styling your own sign
+    out/hold-still-duck "J. H. Whitaker & Sons | Funeral Directors" --seed 5 \
+      --motto "Est. 1887" --palette green --lettering serif --sign -o whitaker.svg
+
+These work alone or together, in the cartoon, `--sign` and `--at`. Each changes only what it names, and the
+seed keeps its gags and whatever you leave to it.
+
+- **`|` in the name** starts a new line, and the name then breaks nowhere else. Put the name in quotes. No
+  line can be empty.
+- **`--motto TEXT`** replaces the seed's motto. It takes the same characters as a name, but no `|`. It can be
+  about 45 characters long, on two lines, or less with accents. The duck's big comma is the first comma that
+  has a space after it, and a letter or digit somewhere on each side. If there's none, the big comma stands
+  beneath the words. For a motto that starts with a dash, write `--motto=TEXT`.
+- **`--palette COLOR`** is `teal`, `red`, `green`, `blue` or `plum`, which is the color of the pond.
+- **`--lettering STYLE`** is `plain`, `serif`, `italic` or `serif-italic`, for the name. It's never swapped
+  for another. If the name is too long in it, the refusal names the first of those that fits.
+
+Every refusal has exit code 2, and prints and saves no picture.
+
 ## What's proved
 About the record of cuts and pressings (src/block.stet):
 - A point of the block that's been carved away stays carved away.
@@ -38,9 +57,9 @@ About what's drawn from that record (src/sign.stet and src/lino.stet):
 - The timing that puts a finished cut in the block's mask keeps it there until the block is renewed. At
   each pressing, it has put in the same cuts as that layer has.
 
-About a pasted name (src/pasted.stet):
+About a pasted name or motto (src/pasted.stet):
 - Cleaning it takes out the characters on a list, and keeps all the others in order. That the list is
-  right, and that the cleaned name is the one that's used, are only tested.
+  right, and that the cleaned text is the one that's used, are only tested.
 
 The proofs stop there. They take on trust how SVG's masks work, and which points a cut's outline covers.
 Writing outlines as paths and timings as animations, drawing a cut that's under way, and putting the
@@ -69,6 +88,18 @@ seeds, and names of several shapes:
 - A word is split only if it's too long for a line, and the longest name that fits is the same for each seed.
 - A seed repeats its cartoon, and the next seed moves the duck differently.
 
+For a shop's own choices, over generated mottos, lines and seeds:
+- The name can be read, the sign is the block's impressions, no lino comes back, and the duck has lino under
+  it and ends up on the big comma.
+- The motto reads as it was typed, with the big comma in its place. Its letters can be read off the painted
+  sign, even at the smallest size, with at most one dot wrong. Its accents are checked for whole strokes.
+- There's nothing but pond around the motto's letters and accents, whichever gag is beside them.
+- Typed lines are kept, centered and as large as fits, and chosen lettering is never swapped.
+- The gags leave the very same marks as with no choices, apart from the bite, which goes with the name's lines.
+
+On examples only: a palette changes just the colors, choosing what the seed would have picked gives the same
+bytes, and seven commands give the bytes that they gave before there were choices.
+
 For every character, accent and palette:
 - Each character and accent fits its picture in every style. No plain character fits another's, or fits
   its own with a stroke missing. O and 0 share a picture, and a slanted comma below may pass as a cedilla.
@@ -84,8 +115,10 @@ blocks mirrored and stacked, no lino comes back, neither the join nor the change
 `--at` frames match the cartoon. No other browser has been tried.
 
 ## Where things are
-- design.stet, lettering.stet, font.stet and figures.stet make the shapes, which trace.stet outlines.
+- design.stet, lettering.stet, motto.stet, font.stet and figures.stet make the shapes, which trace.stet
+  outlines.
 - casting.stet picks a seed's gags. story.stet and its parts stage them, as cuts and as tracks of movement.
+  A chase with choices is first rehearsed without them, and takes its random numbers from that.
 - cartoon.stet draws the story, and reel.stet writes the tracks as SVG animation.
 - For tests, player.tests plays an SVG, painter.tests paints it, and reader.tests reads letters by the
   pictures in specimens.txt. A new character in alphabet.txt needs a picture there.
