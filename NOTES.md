@@ -48,8 +48,8 @@ None.
 - An unknown color or style is refused with the list of known ones. Every refusal has exit code 2, and
   prints and saves no picture.
 - The gags' details are the seed's too, such as the word that the duck answers back with and the tilt of
-  its stars. But the bite is out of the last letter of the top line that has one,
-  so it moves if a choice changes that line.
+  its stars. But the bite is out of the last letter of the top line that has one, so it moves if a choice
+  changes that line.
 - º, ª and ° are carved small, with their tops level with the capitals'. º and ª have a bar under them,
   and ° has none. One with an accent is refused.
 - Ligatures, Roman numerals and letters in fancy typefaces are spelled out in plain capitals. Other raised,

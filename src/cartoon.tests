@@ -270,7 +270,10 @@ fn expect_lino_under_feet(name: Str, staged: Story) {
   var stood = 0
   for time in carving_times(cartoon, staged.renewed_at) + [F64(staged.poster)] {
     feet = standing_at(cartoon, time) else continue
-    spot = Grid { area: Rect.around([feet]).grown(0.5), columns: 1, rows: 1 }
+
+    // On the very top edge of a letter, the point itself could be painted either way.
+    underfoot = feet + geometry.point(0, 1e-6)
+    spot = Grid { area: Rect.around([underfoot]).grown(0.5), columns: 1, rows: 1 }
     expect (time, cartoon.paint(surface, spot, time).pixels[0].alpha.round()) == (time, 1)
     stood += 1
   }
@@ -282,6 +285,10 @@ fn expect_lino_under_feet(name: Str, staged: Story) {
 
 test "the moving cartoon has lino under the duck's feet, up to the comma" (shop: Shop, seed: u64) {
   expect_lino_under_feet(shop.title, story.stage(shop.title, seed))
+}
+
+test "the duck has lino under its feet when it stands exactly on top of a letter" {
+  expect_lino_under_feet(Shop.broken.title, story.stage(Shop.broken.title, 2))
 }
 
 // The attributes that jump from one time to another, in the parts of an element that are shown.

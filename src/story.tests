@@ -237,14 +237,18 @@ fn gag_marks(story: Story) -> List<Outline> {
     .filter(outline => spots.any(spot => spot.joined(outline.bounds) == spot))
 }
 
+// This is the last toss of a coin in a chase. Only the island is cut after it.
+fn last_side_drained(story: Story) -> F64 {
+  cuts = story.block.cuts
+  (cuts[cuts.size - 2].outline.bounds.center().x - story.design.perch.x).sign()
+}
+
 fn expect_same_gags(chosen: Story, seeds_own: Story) {
   expect chosen.cast == seeds_own.cast
   expect gag_marks(seeds_own).size >= 10
   expect gag_marks(chosen) == gag_marks(seeds_own)
   expect chosen.balloons.map(one => one.words) == seeds_own.balloons.map(one => one.words)
-
-  // Each later toss of a coin came out the same, such as which side of the pond goes first.
-  expect chosen.rng.stand_in() == seeds_own.rng.stand_in()
+  expect last_side_drained(chosen) == last_side_drained(seeds_own)
 }
 
 test "other lettering keeps the seed's gags, down to the duck's word and the stars' tilt" (
@@ -278,11 +282,19 @@ test "a motto keeps the seed's gags" (phrase: Phrase, seed: u64) {
   expect_same_gags(stage("Bo", seed, Choices { motto: mottos.fitting(phrase) }), stage("Bo", seed))
 }
 
+test "a motto that leaves room for no ripples keeps the seed's gags" {
+  (chosen, seeds_own) =
+    (stage("Bo", 0, Choices { motto: "23456789, PÃO NOPQRSTUVWXYZ" }), stage("Bo", 0))
+  expect chosen.block.cuts.size == seeds_own.block.cuts.size - 1
+  expect_same_gags(chosen, seeds_own)
+}
+
 // Each letter and accent is bare paper, with nothing but pond in a band around it.
 fn expect_untouched(text: Str, seed: u64) {
   story = stage("Bo", seed, Choices { motto: text })
   words = motto.fit(text).words.shape().mirrored()
-  (inside, near) = (trace.outline(words.grown(-0.5)), trace.outline(words.grown(0.8)))
+  inside = trace.outline(words.grown(-0.5), trace.fine_spacing)
+  near = trace.outline(words.grown(0.8))
   expect inside.rings.flat_map(ring => ring).all(at => inks_at(story, at) == 0)
   for margin in [1.5, 2.5] {
     band = trace.outline(words.grown(margin)).rings.flat_map(ring => ring)
@@ -292,6 +304,10 @@ fn expect_untouched(text: Str, seed: u64) {
 
 test "nothing touches the motto's letters or accents" (phrase: Phrase, seed: u64) {
   expect_untouched(mottos.fitting(phrase), seed)
+}
+
+test "nothing touches a small motto with accents above and below" {
+  expect_untouched("VIỆT, HILL ÇĄŅQ ÇĄŅQ", 0)
 }
 
 test "no gag's mark touches the widest mottos, on either side of the pond" {
