@@ -1,7 +1,11 @@
 # Notes
 
 ## Open questions about the spec
-None.
+- How light may `--ink` be? Its ticket takes any six hex digits, but a pale ink would break rules 2 and 3,
+  and rule 10 forbids darkening it. So an ink is refused unless it has the contrast that the palettes' own
+  fourth inks are held to. That's cautious: only very dark colors pass, and it turns away some that look
+  readable, such as `#8b0000` and `#004225`. It's mostly the 3 against the letters' shading that decides.
+  Should a shop's own ink be held to less?
 
 ## Rules that must always hold
 1. Lino that's been carved away never comes back during a printing.
@@ -15,11 +19,13 @@ None.
 7. Adding any of these anywhere in a name or a motto changes nothing, in the picture, its title or a refusal:
    U+00AD, U+200B to U+200F, U+202A to U+202C, U+2060, U+FE0E, U+FE0F and U+FEFF. A name that starts with
    a dash may need `--` before it for this.
-8. A choice of line breaks, motto, palette or lettering changes only what I chose. The seed keeps its
-   gags, their order and places, and whatever I left to it. Choosing the motto, palette or lettering that
+8. A choice of line breaks, motto, palette, lettering or ink changes only what I chose. The seed keeps its
+   gags, their order and places, and whatever I left to it. Choosing the motto, palette, lettering or ink that
    I'd have got anyway gives the same bytes, and a command with no choices makes the picture it always has.
 9. I can read every word of my motto on the finished sign. It stays in the pond, and no ripple, gag's mark
    or big comma touches its letters or accents.
+10. When I give an ink and get a picture, its fourth ink is exactly that color, wherever that ink shows, and
+    nothing else in it has changed.
 
 ## Other rules
 - Every sign has a motto under the name. Unless I give one, it's one of six, such as "OPEN, MOSTLY". Any
@@ -45,7 +51,12 @@ None.
   every seed. That goes for a name with `|` too.
 - A chosen style is never swapped. If the name is too long in it, the refusal names the first of plain,
   serif, italic and serif-italic that fits, if any does.
-- An unknown color or style is refused with the list of known ones. Every refusal has exit code 2, and
+- An ink is too light unless it's darker than the paper, the yellow and the orange by a WCAG contrast of 4.5,
+  and than the third ink, which shades the letters, by 3. So an ink can pass with one palette or seed, and not
+  with another. The palette is never swapped to suit it, but the refusal names the first that would, if any.
+- An ink that isn't six hex digits, or is left out after `--ink`, is refused before the name is looked at. One
+  that's too light is reported after a bad name or motto.
+- An unknown palette or style is refused with the list of known ones. Every refusal has exit code 2, and
   prints and saves no picture.
 - The gags' details are the seed's too, such as the word that the duck answers back with and the tilt of
   its stars. But the bite is out of the last letter of the top line that has one, so it moves if a choice
