@@ -1,5 +1,5 @@
 // These read the finished SVG, since that's what a viewer gets.
-import ./design { Choices, Palette }
+import ./design { Choices, Scheme }
 import ./font { Typeface }
 import ./geometry { Rect }
 import ./mottos { Phrase }
@@ -342,7 +342,7 @@ test "nothing shows at the change of block, or at the join" (shop: Shop, seed: u
 
 test "whatever is chosen, the sign is the block's impressions, and the duck has lino under it" (
   phrase: Phrase,
-  palette: Palette,
+  palette: Scheme,
   typeface: Typeface,
   seed: u64,
 ) {

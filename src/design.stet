@@ -14,16 +14,25 @@ import ./shape { Placement, Shape, polygon, rectangle, sliver, stroke, union }
 
 pub const rounds = 4
 
-// Each is named for its third ink.
-pub table Palette | yellow: Str | orange: Str | deep: Str | dark: Str | wall: Str {
-  teal            | "#f9cd3d"   | "#f28a30"   | "#1f8a8a" | "#1b2a41" | "#c9d8cb"
-  red             | "#fbd044"   | "#f6953a"   | "#cf3a2c" | "#35192b" | "#b9cdd0"
-  green           | "#f4cf45"   | "#ee8f38"   | "#3f8347" | "#1c2e27" | "#e3c9bb"
-  blue            | "#ffd042"   | "#f5853f"   | "#2f6db5" | "#171f3d" | "#dfd3b4"
-  plum            | "#fad34e"   | "#f7913f"   | "#b83a76" | "#2a1838" | "#c3d3c0"
+// The colors of one picture: the four inks in the order that they're printed, and the wall.
+pub data Palette { yellow: Text, orange: Text, deep: Text, dark: Text, wall: Text }
+
+// The palettes that a seed or a shop can pick. Each is named for its third ink.
+pub table Scheme | yellow: Str | orange: Str | deep: Str | dark: Str | wall: Str {
+  teal           | "#f9cd3d"   | "#f28a30"   | "#1f8a8a" | "#1b2a41" | "#c9d8cb"
+  red            | "#fbd044"   | "#f6953a"   | "#cf3a2c" | "#35192b" | "#b9cdd0"
+  green          | "#f4cf45"   | "#ee8f38"   | "#3f8347" | "#1c2e27" | "#e3c9bb"
+  blue           | "#ffd042"   | "#f5853f"   | "#2f6db5" | "#171f3d" | "#dfd3b4"
+  plum           | "#fad34e"   | "#f7913f"   | "#b83a76" | "#2a1838" | "#c3d3c0"
 }
 
-pub fn Palette.ink(self, round: Int) -> Str { [@yellow, @orange, @deep, @dark][round] }
+pub fn Scheme.palette(self) -> Palette {
+  Palette { yellow: @yellow, orange: @orange, deep: @deep, dark: @dark, wall: @wall }
+}
+
+pub fn Palette.ink(self, round: Int) -> Str {
+  [@yellow[..], @orange[..], @deep[..], @dark[..]][round]
+}
 
 const stock_mottos: List<Text> = [
   "open, mostly",
@@ -50,7 +59,7 @@ pub const sky_spots = [point(-254, 156), point(-85, 156), point(85, 156), point(
 pub const pond_spots = [point(-262, 545), point(262, 545)]
 
 // What a shop has chosen for its sign. The rest is left to the seed.
-pub data Choices { palette: Palette? = none, typeface: Typeface? = none, motto: Text? = none }
+pub data Choices { palette: Scheme? = none, typeface: Typeface? = none, motto: Text? = none }
 
 // The name is too long in the chosen lettering. This is the first that it does fit in.
 pub data FitsInstead { typeface: Typeface }
@@ -164,7 +173,7 @@ fn set_name(name: Str, seeds_style: Style, chosen: Typeface?) -> Lettering {
 
 // The seed makes its own pick even where there's a choice, so that its later picks stay the same.
 pub fn design(name: Str, edit rng: Rng, choices: Choices = Choices {}) -> Design {
-  seeds_palette = pick(edit rng, Palette.all)
+  seeds_scheme = pick(edit rng, Scheme.all)
   style = Style { has_serifs: rng.chance(0.6), slant: pick(edit rng, [0.0, 0.0, font.italic]) }
   backward = set_name(name, style, choices.typeface).placed(Placement { scale: point(-1, 1) })
   letters = backward.shape()
@@ -187,7 +196,7 @@ pub fn design(name: Str, edit rng: Rng, choices: Choices = Choices {}) -> Design
   // shade goes right up to the letters, since a small one's outline is too thin to be cut all
   // around.
   Design {
-    palette: choices.palette else seeds_palette,
+    palette: (choices.palette else seeds_scheme).palette(),
     name: backward,
     perch: comma_at - point(0, 11),
     has_small_motto: set.words.size < motto.largest_capital,

@@ -18,14 +18,14 @@ fn contrast(lighter: Str, darker: Str) -> F64 {
 expect contrast("#fff", "#000").is_near(21, 1e-6) and contrast("#fff", "#777").is_near(4.48, 0.01)
 
 test "each ink is darker than the paper and the inks before it" {
-  palette = each(Palette.all)
+  palette = each(Scheme.all).palette()
   levels = [luminance(sign.paper)] + List.filled_by(rounds, round => luminance(palette.ink(round)))
   expect every at in 1..levels.size { levels[at] < levels[at - 1] }
 }
 
 // WCAG asks for 4.5 behind ordinary text, and 3 for large or bold text.
 test "the dark ink stands out from every color that can be next to the name" {
-  palette = each(Palette.all)
+  palette = each(Scheme.all).palette()
   for background in [sign.paper, palette.yellow, palette.orange] {
     expect contrast(background, palette.dark) >= 4.5
   }

@@ -4,7 +4,7 @@ import cli
 import io
 import system
 import ./cartoon
-import ./design { Choices, FitsInstead, Palette }
+import ./design { Choices, FitsInstead, Scheme }
 import ./font { NoGlyph, Typeface }
 import ./lettering { Unreadable }
 import ./motto { BadMotto }
@@ -18,7 +18,7 @@ data Options {
   name: Text,            // the shop's name, in which each | starts a new line
   seed: u64 = 1,         // which chase to stage
   motto: Text?,          // the words under the name
-  palette: Palette?,     // the color of the pond
+  palette: Scheme?,      // the color of the pond
   lettering: Typeface?,  // the style of the name
   out: cli.File?,        // save the SVG here instead of printing it
   sign: Bool,            // draw only the finished sign

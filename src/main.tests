@@ -234,10 +234,11 @@ test "--palette gives the seed's picture in other inks, and changes nothing else
       ("blue", "#2f6db5"),
       ("plum", "#b83a76"),
     ] {
-      palette = Palette.all.first_where(one => one.deep == third_ink) else panic("it's an ink")
-      var expected = seeds_own.replace(Palette.blue.wall, palette.wall)
+      scheme = Scheme.all.first_where(one => one.deep == third_ink) else panic("it's an ink")
+      (blue, palette) = (Scheme.blue.palette(), scheme.palette())
+      var expected = seeds_own.replace(blue.wall, palette.wall)
       for round in 0..4 {
-        expected = expected.replace(Palette.blue.ink(round), palette.ink(round))
+        expected = expected.replace(blue.ink(round), palette.ink(round))
       }
 
       expect run_command("Bakery {view} --palette {color}").stdout == expected
@@ -369,7 +370,7 @@ test "the choices work together, in the cartoon, the sign and a frame" with scen
     expect with_motto(name, text, "{options} --at 30s").stdout
       == cartoon.still(title, staged, 30_000)
     expect with_motto(name, text, "{options} --sign").stdout
-      == sign.picture(title, staged.block, :plum)
+      == sign.picture(title, staged.block, Scheme.plum.palette())
   })
 }
 
@@ -380,8 +381,11 @@ test "an undertaker gets two lines of upright serifs, a green pond and an orname
     expect with_motto(name, "Est. 1887", options) == CommandResult {}
 
     staged = story.stage(name, 5, Choices { palette: :green, typeface: :serif, motto: "Est. 1887" })
-    expect read_file("whitaker.svg")
-      == sign.picture("J. H. Whitaker & Sons Funeral Directors", staged.block, :green)
+    expect read_file("whitaker.svg") == sign.picture(
+      "J. H. Whitaker & Sons Funeral Directors",
+      staged.block,
+      Scheme.green.palette(),
+    )
     expect staged.design.name.lines.size == 2 and staged.design.perch.x == 0
   })
 }
