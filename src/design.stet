@@ -8,6 +8,7 @@ import random { Rng }
 import ./block { face }
 import ./font { Style, Typeface }
 import ./geometry { Point, Rect, curve, mix, point, polar }
+import ./hex_color { HexColor }
 import ./lettering { Lettering, Unreadable }
 import ./motto
 import ./shape { Placement, Shape, polygon, rectangle, sliver, stroke, union }
@@ -59,7 +60,12 @@ pub const sky_spots = [point(-254, 156), point(-85, 156), point(85, 156), point(
 pub const pond_spots = [point(-262, 545), point(262, 545)]
 
 // What a shop has chosen for its sign. The rest is left to the seed.
-pub data Choices { palette: Scheme? = none, typeface: Typeface? = none, motto: Text? = none }
+pub data Choices {
+  palette: Scheme? = none,
+  ink: HexColor? = none,  // in place of the palette's dark ink
+  typeface: Typeface? = none,
+  motto: Text? = none,
+}
 
 // The name is too long in the chosen lettering. This is the first that it does fit in.
 pub data FitsInstead { typeface: Typeface }
@@ -171,6 +177,11 @@ fn set_name(name: Str, seeds_style: Style, chosen: Typeface?) -> Lettering {
   fail Unreadable.too_long
 }
 
+fn mix_palette(scheme: Scheme, chosen: HexColor?) -> Palette {
+  ink = chosen else return scheme.palette()
+  Palette { ..scheme.palette(), dark: ink.code }
+}
+
 // The seed makes its own pick even where there's a choice, so that its later picks stay the same.
 pub fn design(name: Str, edit rng: Rng, choices: Choices = Choices {}) -> Design {
   seeds_scheme = pick(edit rng, Scheme.all)
@@ -196,7 +207,7 @@ pub fn design(name: Str, edit rng: Rng, choices: Choices = Choices {}) -> Design
   // shade goes right up to the letters, since a small one's outline is too thin to be cut all
   // around.
   Design {
-    palette: (choices.palette else seeds_scheme).palette(),
+    palette: mix_palette(choices.palette else seeds_scheme, choices.ink),
     name: backward,
     perch: comma_at - point(0, 11),
     has_small_motto: set.words.size < motto.largest_capital,

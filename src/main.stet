@@ -1,11 +1,12 @@
-// hold-still-duck NAME [--seed N] [--motto TEXT] [--palette COLOR] [--lettering STYLE] [-o FILE]
-// [--sign | --at TIME]
+// hold-still-duck NAME [--seed N] [--motto TEXT] [--palette COLOR] [--ink COLOR]
+// [--lettering STYLE] [-o FILE] [--sign | --at TIME]
 import cli
 import io
 import system
 import ./cartoon
 import ./design { Choices, FitsInstead, Scheme }
 import ./font { NoGlyph, Typeface }
+import ./hex_color { HexColor }
 import ./lettering { Unreadable }
 import ./motto { BadMotto }
 import ./pasted
@@ -19,6 +20,7 @@ data Options {
   seed: u64 = 1,         // which chase to stage
   motto: Text?,          // the words under the name
   palette: Scheme?,      // the color of the pond
+  ink: HexColor?,        // the color of the name, as six hex digits, such as --ink 2e1503
   lettering: Typeface?,  // the style of the name
   out: cli.File?,        // save the SVG here instead of printing it
   sign: Bool,            // draw only the finished sign
@@ -30,6 +32,7 @@ Options is cli.Cli {
   seed as "-s --seed",
   motto as "--motto TEXT",
   palette as "--palette COLOR",
+  ink as "--ink COLOR",
   lettering as "--lettering STYLE",
   out as "-o --out"
 }
@@ -38,6 +41,7 @@ fn draw(options: Options) -> Text {
   name = pasted.cleaned(options.name)
   choices = Choices {
     palette: options.palette,
+    ink: options.ink,
     typeface: options.lettering,
     motto: options.motto.map(text => pasted.cleaned(text)),
   }
@@ -61,7 +65,15 @@ fn describe(missing: NoGlyph, place: Str) -> Text {
 }
 
 fn main() -> u8 {
-  options = cli.read<Options>("hold-still-duck") catch e { return cli.report(e) }
+  options = cli.read<Options>("hold-still-duck") catch e {
+    // The value can be missing too, since a shell takes an unquoted # for the start of a comment.
+    if "{e.name}" == "--ink" {
+      return report(2, "--ink needs six hex digits, such as 2e1503 or '#2E1503'")
+    }
+
+    return cli.report(e)
+  }
+
   picture = draw(options) catch e {
     return report(2, match e {
       NoGlyph(missing) => describe(missing, "")

@@ -400,3 +400,117 @@ test "a pub gets its own lines and motto" with scenarios {
       == sign.picture("The Red Lion", staged.block, staged.design.palette)
   })
 }
+
+test "a bakery gets its name in brown, however it types the color" with scenarios {
+  with_tool(() => {
+    own = run_on("Rosa's Bakery").stdout
+    expect own.contains("#171f3d")
+    for typed in ["'#2E1503'", "2e1503", "'#2e1503'", "2E1503"] {
+      expect run_on("Rosa's Bakery", "--ink {typed} -o rosa.svg") == CommandResult {}
+      expect read_file("rosa.svg") == own.replace("#171f3d", "#2e1503")
+    }
+  })
+}
+
+test "an ink works with every other choice, and comes after the palette's first three"
+    with scenarios {
+  with_tool(() => {
+    (name, text) = ("The|Red Lion", "1,000 ales, no ducks")
+    options = "--seed 8 --palette teal --lettering serif --sign"
+    expect with_motto(name, text, "{options} --ink 5a0f1c -o lion.svg") == CommandResult {}
+
+    lion = read_file("lion.svg") else panic("it's saved")
+    inks = lion.split_text("' mask='url(#impression").map(piece => "{piece.last_bytes(7)}")
+    expect inks[..inks.size - 1] == ["#f9cd3d", "#f28a30", "#1f8a8a", "#5a0f1c"]
+    expect lion == with_motto(name, text, options).stdout.replace("#1b2a41", "#5a0f1c")
+  })
+}
+
+test "a frame has the ink wherever it had the seed's own" with scenarios {
+  with_tool(() => {
+    own = run_on("The Red Lion", "--seed 8 --at 64s").stdout
+    expect own.contains("#2a1838")
+    expect run_on("The Red Lion", "--seed 8 --ink 000000 --at 64s -o frame.svg") == CommandResult {}
+    expect read_file("frame.svg") == own.replace("#2a1838", "#000000")
+  })
+}
+
+test "the ink that I'd have got anyway gives the same bytes" with scenarios {
+  with_tool(() => {
+    expect run_on("Bakery", "--ink '#171F3D' -o same.svg") == CommandResult {}
+    expect read_file("same.svg") == run_on("Bakery").stdout
+    for scheme in Scheme.all {
+      options = "--palette {scheme.name} --sign"
+      expect run_on("Bo", "{options} --ink '{scheme.dark}'") == run_on("Bo", options)
+    }
+  })
+}
+
+test "an ink leaves the title alone, even if the name is the old ink's code" with scenarios {
+  with_tool(() => {
+    expect run_on("#171f3d", "--ink 2e1503 --sign").stdout.contains("<title>#171f3d</title>")
+  })
+}
+
+// Any such color is dark enough for every palette.
+type Level = u8 where it <= 0x1c
+
+table Others | options: Str {
+  nothing    | ""
+  palette    | "--palette green"
+  shapes     | "--lettering italic --motto 'Est. 1887'"
+}
+
+test "an ink replaces the fourth ink everywhere, and changes nothing else" (
+  levels: [Level; 3],
+  seed: u64,
+  view: View,
+  others: Others,
+  is_broken: Bool,
+) with scenarios {
+  set_time_limit(120s)
+  with_tool(() => {
+    (name, options) =
+      (if is_broken { "B|o" } else { "Bo" }, "--seed {seed} {view.option} {others.options}")
+    own = run_on(name, options).stdout
+    [scheme] = Scheme.all.filter(one => own.contains(one.dark)) else panic("it has one fourth ink")
+    digits = codec.hex(levels)
+    expect run_on(name, "{options} --ink {digits}")
+      == CommandResult { stdout: own.replace(scheme.dark, "#{digits}") }
+  })
+}
+
+test "an ink that isn't six hex digits is refused, and nothing is saved" with scenarios {
+  with_tool(() => {
+    expected = refusal("--ink needs six hex digits, such as 2e1503 or '#2E1503'")
+    for typed in [
+      "navy",
+      "#123",
+      "#2e1503ff",
+      "#2g1503",
+      "",
+      "#",
+      "2e150",
+      "2e15030",
+      "##2e1503",
+      "2e1503#",
+      " 2e1503",
+      "2e1503\n",
+      "0x2e15",
+      "+2e150",
+      "-2e150",
+      "-e1503",
+      "2e_503",
+      "ééé",
+      "2e15\u{200b}03",
+      "'/><g ",
+    ] {
+      expect run_on("Bakery", "--ink {shlex.quote(typed)} -o duck.svg") == expected
+      expect run_on("Bakery", "--ink={shlex.quote(typed)}") == expected
+    }
+
+    expect run_command("Bakery -o duck.svg --ink") == expected
+    expect run_command("Bakery --ink -o duck.svg") == expected
+    expect read_file("duck.svg") is none
+  })
+}

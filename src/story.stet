@@ -61,8 +61,8 @@ fn rehearse(name: Str, seed: u64, choices: Choices) -> List<Rng> {
     _ = { return stage(lettering.unbroken(name), seed).luck } catch Unreadable(:too_long) {}
   }
 
-  // A palette changes no shape.
-  if choices == (Choices { palette: choices.palette }) { return [] }
+  // Colors change no shape.
+  if choices == (Choices { palette: choices.palette, ink: choices.ink }) { return [] }
   stage(name, seed).luck
 }
 
