@@ -1,3 +1,4 @@
+import codec
 import colors
 import ./lettering { Unreadable }
 import ./sign
@@ -31,6 +32,56 @@ test "the dark ink stands out from every color that can be next to the name" {
   }
 
   expect contrast(palette.deep, palette.dark) >= 3  // This is only the letters' shading.
+}
+
+fn is_readable(ink: Str, scheme: Scheme) -> Bool {
+  contrast(sign.paper, ink) >= 4.5
+    and contrast(scheme.yellow, ink) >= 4.5
+    and contrast(scheme.orange, ink) >= 4.5
+    and contrast(scheme.deep, ink) >= 3
+}
+
+fn expect_used_only_if_readable(code: Str, scheme: Scheme) {
+  ink = hex_color.parse(code) else panic("it's six hex digits")
+  if is_readable(code, scheme) {
+    expect mix_palette(scheme, ink) == Palette { ..scheme.palette(), dark: code }
+  } else {
+    _ = mix_palette(scheme, ink) catch TooLight(refusal) {
+      expect refusal.suits == Scheme.all.first_where(other => is_readable(code, other))
+      return
+    }
+
+    panic("{code} should be refused")
+  }
+}
+
+test "a shop's ink is refused just when it stands out less than a palette's own has to" {
+  scheme = each(Scheme.all)
+
+  // This takes in every gray, every pure red, green and blue, and a grid of the rest.
+  for level in 0..256 {
+    for channels in [0x010101, 0x010000, 0x000100, 0x000001] {
+      expect_used_only_if_readable("#{(level * channels).hex(6)}", scheme)
+    }
+  }
+
+  for short in 0..0x1000 {
+    expect_used_only_if_readable(
+      "#" + short.hex(3).chars.map(digit => "{digit}{digit}").join(""),
+      scheme,
+    )
+  }
+}
+
+test "whatever ink a shop gives, a picture's inks go from light to dark" (
+  levels: [u8; 3],
+  scheme: Scheme,
+) {
+  ink = hex_color.parse(codec.hex(levels)) else panic("it's six hex digits")
+  palette = mix_palette(scheme, ink) catch TooLight(_) { return }
+  expect every round in 1..rounds {
+    luminance(palette.ink(round)) < luminance(palette.ink(round - 1))
+  }
 }
 
 fn is_accepted(name: Str, seed: u64) -> Bool {

@@ -1,4 +1,5 @@
 // A color that a shop types. It goes into the SVG as it is, so nothing else can get through here.
+import colors
 
 // `code` is how the SVG has it, such as "#2e1503".
 pub type HexColor { pub readonly code: Text }
@@ -31,4 +32,17 @@ pub HexColor is Shown {
 
 pub HexColor is FromText {
   fn read(text: Str) -> HexColor? { parse(text) }
+}
+
+fn light(level: u8) -> F64 { colors.srgb_to_linear(F64(level) / 255) }
+
+// Relative luminance and contrast are as WCAG 2 defines them.
+fn luminance(code: Str) -> F64 {
+  color = colors.parse(code) else panic("it's a palette's color or a HexColor's code")
+  0.2126 * light(color.red()) + 0.7152 * light(color.green()) + 0.0722 * light(color.blue())
+}
+
+// It's under 1 if this color is the lighter of the two.
+pub fn HexColor.contrast_on(self, background: Str) -> F64 {
+  (luminance(background) + 0.05) / (luminance(@code) + 0.05)
 }

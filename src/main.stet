@@ -4,7 +4,7 @@ import cli
 import io
 import system
 import ./cartoon
-import ./design { Choices, FitsInstead, Scheme }
+import ./design { Choices, FitsInstead, Scheme, TooLight }
 import ./font { NoGlyph, Typeface }
 import ./hex_color { HexColor }
 import ./lettering { Unreadable }
@@ -20,7 +20,7 @@ data Options {
   seed: u64 = 1,         // which chase to stage
   motto: Text?,          // the words under the name
   palette: Scheme?,      // the color of the pond
-  ink: HexColor?,        // the color of the name, as six hex digits, such as --ink 2e1503
+  ink: HexColor?,        // a dark color for the name, as six hex digits, such as --ink 2e1503
   lettering: Typeface?,  // the style of the name
   out: cli.File?,        // save the SVG here instead of printing it
   sign: Bool,            // draw only the finished sign
@@ -84,6 +84,9 @@ fn main() -> u8 {
       BadMotto(:no_glyph(missing)) => describe(missing, " in the motto")
       BadMotto(:no_letters) => "the motto needs at least one letter or digit"
       BadMotto(:too_long) => "the motto is too long to stay readable on the sign"
+      TooLight { suits: some(other) } => "--ink is too light for the name to stand out in this palette, but works with --palette {other.name}"
+      TooLight { suits: none } =>
+        "--ink is too light for the name to stand out: choose a darker color"
     })
   }
 

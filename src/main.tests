@@ -514,3 +514,36 @@ test "an ink that isn't six hex digits is refused, and nothing is saved" with sc
     expect read_file("duck.svg") is none
   })
 }
+
+test "an ink that would hide the name is refused, and nothing is saved" with scenarios {
+  with_tool(() => {
+    view = each(View.all).option
+    blue = Scheme.blue
+    for code in ["#ffffff", "#808080", sign.paper, blue.yellow, blue.orange, blue.deep] {
+      expect run_on("Bakery", "{view} --ink '{code}' -o duck.svg")
+        == refusal("--ink is too light for the name to stand out: choose a darker color")
+    }
+
+    expect read_file("duck.svg") is none
+  })
+}
+
+test "an ink that's too light for only some palettes is refused with one that works"
+    with scenarios {
+  with_tool(() => {
+    expected = refusal(
+      "--ink is too light for the name to stand out in this palette, but works with --palette teal"
+    )
+    expect run_on("Bakery", "--ink 5a0f1c") == expected
+    expect run_on("Bakery", "--ink 5a0f1c --palette plum") == expected
+    expect run_on("Bakery", "--ink 5a0f1c --palette teal").exit_code == 0
+  })
+}
+
+test "a bad name or motto is reported after a mistyped ink, but before a light one" with scenarios {
+  with_tool(() => {
+    (name, text) = each(("Ŋ", "Open"), ("Bo", "™"))
+    expect with_motto(name, text, "--ink ffffff") == with_motto(name, text)
+    expect with_motto(name, text, "--ink white") == run_on("Bo", "--ink white")
+  })
+}
