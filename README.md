@@ -28,6 +28,7 @@ name, so you can paste one. If it starts with a dash, put it last, after `--`.
 ## Wording and styling your own sign
     out/hold-still-duck "J. H. Whitaker & Sons | Funeral Directors" --seed 5 \
       --motto "Est. 1887" --palette green --lettering serif --sign -o whitaker.svg
+    out/hold-still-duck "Rosa's Bakery" --ink "#2E1503" -o rosa.svg
 
 These work alone or together, in the cartoon, `--sign` and `--at`. Each changes only what it names, and the
 seed keeps its gags and whatever you leave to it.
@@ -39,6 +40,10 @@ seed keeps its gags and whatever you leave to it.
   has a space after it, and a letter or digit somewhere on each side. If there's none, the big comma stands
   beneath the words. For a motto that starts with a dash, write `--motto=TEXT`.
 - **`--palette COLOR`** is `teal`, `red`, `green`, `blue` or `plum`, which is the color of the pond.
+- **`--ink COLOR`** replaces the fourth ink, which prints the name, the frame and the big comma. It's six hex
+  digits, in either case. A `#` before them is optional, and needs quotes. The color is used exactly, and has
+  to be very dark, so that the name stands out from the other inks. One that's too light is refused, and the
+  refusal names a palette that it works with, if there is one. Teal takes the most colors.
 - **`--lettering STYLE`** is `plain`, `serif`, `italic` or `serif-italic`, for the name. It's never swapped
   for another. If the name is too long in it, the refusal names the first of those that fits.
 
@@ -60,6 +65,10 @@ About what's drawn from that record (src/sign.stet and src/lino.stet):
 About a pasted name or motto (src/pasted.stet):
 - Cleaning it takes out the characters on a list, and keeps all the others in order. That the list is
   right, and that the cleaned text is the one that's used, are only tested.
+
+About a typed ink (src/hex_color.stet):
+- It's read as a color if it's six hex digits, with or without a `#`, and never otherwise. That color is a `#`
+  and the same digits in lowercase. That it's dark enough, and reaches the picture, are only tested.
 
 The proofs stop there. They take on trust how SVG's masks work, and which points a cut's outline covers.
 Writing outlines as paths and timings as animations, drawing a cut that's under way, and putting the
@@ -96,6 +105,7 @@ For a shop's own choices, over generated mottos, lines and seeds:
 - There's nothing but pond around the motto's letters and accents, whichever gag is beside them.
 - Typed lines are kept, centered and as large as fits, and chosen lettering is never swapped.
 - The gags leave the very same marks as with no choices, apart from the bite, which goes with the name's lines.
+- An ink gives the picture without it, with that color in place of each use of the fourth ink.
 
 On examples only: a palette changes just the colors, choosing what the seed would have picked gives the same
 bytes, and seven commands give the bytes that they gave before there were choices.
@@ -108,7 +118,8 @@ For every character, accent and palette:
 - The alphabets of 22 languages can be carved. Every character in Unicode is carved as its own capital
   or refused, apart from a list of those that read the same when they're spelled out.
 - The inks go from light to dark. The dark one has a WCAG contrast of at least 4.5 with the paper, the
-  yellow and the orange, and at least 3 with the letters' shading.
+  yellow and the orange, and at least 3 with the letters' shading. A shop's ink is refused just when it
+  falls short of that, which is tried on about 5,000 colors with each palette.
 
 In Chromium's pixels, for one name and seed, and only if Chromium is installed: both signs equal the inked
 blocks mirrored and stacked, no lino comes back, neither the join nor the change of block shows, and eight

@@ -14,13 +14,14 @@ import ./sign
 import ./story
 
 // Makes a looping SVG cartoon of someone trying to print a shop's sign from a block with a live
-// duck on it.
+// duck on it. For example, with the name in brown:
+//   hold-still-duck Bakery --ink 2e1503 -o duck.svg
 data Options {
   name: Text,            // the shop's name, in which each | starts a new line
   seed: u64 = 1,         // which chase to stage
   motto: Text?,          // the words under the name
   palette: Scheme?,      // the color of the pond
-  ink: HexColor?,        // a dark color for the name, as six hex digits, such as --ink 2e1503
+  ink: HexColor?,        // a dark color for the name, as six hex digits, with or without a #
   lettering: Typeface?,  // the style of the name
   out: cli.File?,        // save the SVG here instead of printing it
   sign: Bool,            // draw only the finished sign
@@ -84,7 +85,8 @@ fn main() -> u8 {
       BadMotto(:no_glyph(missing)) => describe(missing, " in the motto")
       BadMotto(:no_letters) => "the motto needs at least one letter or digit"
       BadMotto(:too_long) => "the motto is too long to stay readable on the sign"
-      TooLight { suits: some(other) } => "--ink is too light for the name to stand out in this palette, but works with --palette {other.name}"
+      TooLight { suits: some(other) } =>
+        "--ink is too light for this palette, but works with --palette {other.name}"
       TooLight { suits: none } =>
         "--ink is too light for the name to stand out: choose a darker color"
     })

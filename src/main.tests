@@ -531,9 +531,7 @@ test "an ink that would hide the name is refused, and nothing is saved" with sce
 test "an ink that's too light for only some palettes is refused with one that works"
     with scenarios {
   with_tool(() => {
-    expected = refusal(
-      "--ink is too light for the name to stand out in this palette, but works with --palette teal"
-    )
+    expected = refusal("--ink is too light for this palette, but works with --palette teal")
     expect run_on("Bakery", "--ink 5a0f1c") == expected
     expect run_on("Bakery", "--ink 5a0f1c --palette plum") == expected
     expect run_on("Bakery", "--ink 5a0f1c --palette teal").exit_code == 0

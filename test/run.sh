@@ -37,15 +37,22 @@ expect_text err 'too long'
 # The same with every choice, for the most lines and about the longest motto.
 line='Duck Duck Duck Duck Duck Duck'
 expect_exit 0 "$PROGRAM" "$line|$line|$line|$line|$line|$line" --palette plum --lettering italic \
-  --motto 'Purveyors of fine hams to the gentry since 1887'
+  --ink 2e1503 --motto 'Purveyors of fine hams to the gentry since 1887'
 expect_text out '</svg>'
 expect_exit 2 "$PROGRAM" "$(yes Quack | head -n 10000 | tr '\n' '|')Quack"
 expect_text err 'too long'
 expect_exit 2 "$PROGRAM" Bo --motto "$(yes Quack, | head -n 10000 | tr '\n' ' ')"
 expect_text err 'motto is too long'
+expect_exit 2 "$PROGRAM" Bo --ink "$(yes 2e1503 | head -n 10000 | tr -d '\n')"
+expect_text err 'six hex digits'
 
 expect_exit 0 "$PROGRAM" --help
 expect_text out usage
-for choice in '|' --motto 'teal, red, green, blue, plum' 'plain, serif, italic, serif-italic'; do
+for choice in '|' --motto --ink 'teal, red, green, blue, plum' 'plain, serif, italic, serif-italic'; do
   expect_text out "$choice"
 done
+
+# The example in --help runs as it's shown.
+example=$(sed -n 's/^ *hold-still-duck //p' out)
+eval "expect_exit 0 \"\$PROGRAM\" $example"
+expect_text duck.svg "fill='#2e1503'"
