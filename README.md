@@ -50,29 +50,31 @@ seed keeps its gags and whatever you leave to it.
 Every refusal has exit code 2, and prints and saves no picture.
 
 ## What's proved
-About the record of cuts and pressings (src/block.stet):
-- A point of the block that's been carved away stays carved away.
-- Each impression inks exactly the mirror image of the lino that's left when it's pressed.
+The program keeps a record of each cut and each pressing, and draws the block and the sign from it.
+
+In that record (src/block.stet):
+- Lino that's been carved away never comes back.
+- Each pressing inks exactly the mirror image of the lino that's left.
 - A later ink never lands where an earlier one didn't.
 
-About what's drawn from that record (src/sign.stet and src/lino.stet):
-- The sign's layers, which both the cartoon and `--sign` draw, are one for each impression, in order.
-  Each inks exactly the mirror image of the lino that was left at its pressing.
-- A layer's SVG is the block's face, mirrored, through a mask that names that layer's cuts and no others.
-- The timing that puts a finished cut in the block's mask keeps it there until the block is renewed. At
-  each pressing, it has put in the same cuts as that layer has.
+In the drawing (src/sign.stet and src/lino.stet):
+- The sign has one layer of ink for each pressing, in order. Each layer is the block's face, mirrored, less
+  just the cuts that had been made by then.
+- A finished cut is timed to show on the block until the fresh block replaces it. So at each pressing, the
+  block has the same cuts as that layer of the sign.
 
-About a pasted name or motto (src/pasted.stet):
-- Cleaning it takes out the characters on a list, and keeps all the others in order. That the list is
-  right, and that the cleaned text is the one that's used, are only tested.
+Those proofs are about which cuts go where, and when. Turning that into a picture is only tested: writing the
+face and each cut as SVG shapes, writing the timings as animations, drawing a cut that's under way, and putting
+the pieces together. The proofs also take on trust how SVG's masks work, and which points are inside a cut.
 
-About a typed ink (src/hex_color.stet):
-- It's read as a color if it's six hex digits, with or without a `#`, and never otherwise. That color is a `#`
-  and the same digits in lowercase. That it's dark enough, and reaches the picture, are only tested.
+In what you type (src/pasted.stet and src/hex_color.stet):
+- Cleaning a name or a motto drops the characters on a list of invisible ones, and keeps all the others in
+  order. That the list is right, and that the cleaned text is what gets carved, are only tested.
+- An ink is read as a color if it's six hex digits, with or without a `#`, and never otherwise. The color has
+  those same digits, in lowercase. That it's dark enough, and is the one in the picture, are only tested.
 
-The proofs stop there. They take on trust how SVG's masks work, and which points a cut's outline covers.
-Writing outlines as paths and timings as animations, drawing a cut that's under way, and putting the
-pieces together into a picture are only tested.
+It isn't proved that the name and motto can be read, that the duck has lino under it, or that the loop's join
+can't be seen. Those are checked as below.
 
 ## What's checked on every run
 - Every animated value ends the loop as it began.
