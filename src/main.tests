@@ -528,13 +528,23 @@ test "an ink that would hide the name is refused, and nothing is saved" with sce
   })
 }
 
-test "an ink that's too light for only some palettes is refused with one that works"
-    with scenarios {
+test "burgundy, racing green and navy are dark enough, whatever the seed" with scenarios {
   with_tool(() => {
-    expected = refusal("--ink is too light for this palette, but works with --palette teal")
-    expect run_on("Bakery", "--ink 5a0f1c") == expected
-    expect run_on("Bakery", "--ink 5a0f1c --palette plum") == expected
-    expect run_on("Bakery", "--ink 5a0f1c --palette teal").exit_code == 0
+    digits = each("800020", "004225", "003366", "5a0f1c")
+    expect run_command("Bakery --ink {digits} -o burgundy.svg") == CommandResult {}
+    expect read_file("burgundy.svg") == run_on("Bakery").stdout.replace("#171f3d", "#{digits}")
+    expect run_command("Bakery --ink {digits} --seed 2").exit_code == 0
+  })
+}
+
+test "the lightest gray that's taken is 595959, with any palette" with scenarios {
+  with_tool(() => {
+    scheme = each(Scheme.all)
+    options = "--palette {scheme.name} --sign"
+    expect run_on("Bakery", "--ink 595959 {options} -o gray.svg") == CommandResult {}
+    expect read_file("gray.svg") == run_on("Bakery", options).stdout.replace(scheme.dark, "#595959")
+    expect run_on("Bakery", "--ink 5a5a5a --palette {scheme.name}")
+      == refusal("--ink is too light for the name to stand out: choose a darker color")
   })
 }
 
