@@ -191,6 +191,9 @@ fn stands_out(ink: HexColor, scheme: Scheme) -> Bool {
 
 // A chosen ink is used as it is, or else refused.
 fn mix_palette(scheme: Scheme, chosen: HexColor?) -> Palette {
+  // Only the ink's own lightness decides, so one that works with any palette works with them all.
+  claim fails == (chosen is some(color) and color.luminance() > 0.1)
+
   ink = chosen else return scheme.palette()
   if not stands_out(ink, scheme) {
     fail TooLight { suits: Scheme.all.first_where(other => stands_out(ink, other)) }

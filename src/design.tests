@@ -34,39 +34,31 @@ test "the dark ink stands out from every color that can be next to the name" {
   expect contrast(palette.deep, palette.dark) >= 3  // This is only the letters' shading.
 }
 
-fn is_readable(ink: Str, scheme: Scheme) -> Bool {
-  contrast(sign.paper, ink) >= 4.5
-    and contrast(scheme.yellow, ink) >= 4.5
-    and contrast(scheme.orange, ink) >= 4.5
-    and contrast(scheme.deep, ink) >= 3
-}
-
-fn expect_used_only_if_readable(code: Str, scheme: Scheme) {
+fn expect_used_only_if_dark(code: Str, scheme: Scheme) {
   ink = hex_color.parse(code) else panic("it's six hex digits")
-  if is_readable(code, scheme) {
-    expect mix_palette(scheme, ink) == Palette { ..scheme.palette(), dark: code }
-  } else {
-    _ = mix_palette(scheme, ink) catch TooLight(refusal) {
-      expect refusal.suits == Scheme.all.first_where(other => is_readable(code, other))
-      return
-    }
+  mixed: Palette? = mix_palette(scheme, ink) catch TooLight(_) { none }
+  expect (code, mixed is none) == (code, luminance(code) > 0.1)
 
-    panic("{code} should be refused")
-  }
+  palette = mixed else return
+  expect palette == Palette { ..scheme.palette(), dark: code }
+
+  // Wherever the limit is, the name has to show in any ink that's taken.
+  expect contrast(sign.paper, code) >= 4.5 and contrast(palette.yellow, code) >= 4.5
+  expect luminance(code) < luminance(palette.deep)
 }
 
-test "a shop's ink is refused just when it stands out less than a palette's own has to" {
+test "with any palette, an ink is refused just when its luminance is over 0.1" {
   scheme = each(Scheme.all)
 
   // This takes in every gray, every pure red, green and blue, and a grid of the rest.
   for level in 0..256 {
     for channels in [0x010101, 0x010000, 0x000100, 0x000001] {
-      expect_used_only_if_readable("#{(level * channels).hex(6)}", scheme)
+      expect_used_only_if_dark("#{(level * channels).hex(6)}", scheme)
     }
   }
 
   for short in 0..0x1000 {
-    expect_used_only_if_readable(
+    expect_used_only_if_dark(
       "#" + short.hex(3).chars.map(digit => "{digit}{digit}").join(""),
       scheme,
     )

@@ -42,6 +42,8 @@ fn luminance(code: Str) -> F64 {
   0.2126 * light(color.red()) + 0.7152 * light(color.green()) + 0.0722 * light(color.blue())
 }
 
+pub fn HexColor.luminance(self) -> F64 { luminance(@code) }
+
 // It's under 1 if this color is the lighter of the two.
 pub fn HexColor.contrast_on(self, background: Str) -> F64 {
   (luminance(background) + 0.05) / (luminance(@code) + 0.05)
