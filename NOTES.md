@@ -1,11 +1,7 @@
 # Notes
 
 ## Open questions about the spec
-- How light may `--ink` be? Its ticket takes any six hex digits, but a pale ink would break rules 2 and 3,
-  and rule 10 forbids darkening it. So an ink is refused unless it has the contrast that the palettes' own
-  fourth inks are held to. That's cautious: only very dark colors pass, and it turns away some that look
-  readable, such as `#8b0000` and `#004225`. It's mostly the 3 against the letters' shading that decides.
-  Should a shop's own ink be held to less?
+None.
 
 ## Rules that must always hold
 1. Lino that's been carved away never comes back during a printing.
@@ -26,6 +22,7 @@
    or big comma touches its letters or accents.
 10. When I give an ink and get a picture, its fourth ink is exactly that color, wherever that ink shows, and
     nothing else in it has changed.
+11. An ink that works with one seed or palette works with them all, and I can read my name in it.
 
 ## Other rules
 - Every sign has a motto under the name. Unless I give one, it's one of six, such as "OPEN, MOSTLY". Any
@@ -51,9 +48,9 @@
   every seed. That goes for a name with `|` too.
 - A chosen style is never swapped. If the name is too long in it, the refusal names the first of plain,
   serif, italic and serif-italic that fits, if any does.
-- An ink is too light unless it's darker than the paper, the yellow and the orange by a WCAG contrast of 4.5,
-  and than the third ink, which shades the letters, by 3. So an ink can pass with one palette or seed, and not
-  with another. The palette is never swapped to suit it, but the refusal names the first that would, if any.
+- An ink is too light just when its WCAG relative luminance is over 0.1. That keeps it darker than every third
+  ink, with a contrast of 4.5 against the paper and the yellow. The refusal asks for a darker color, and names
+  no palette. The palettes' own fourth inks also have 4.5 against the orange, and 3 against the third ink.
 - An ink that isn't six hex digits, or is left out after `--ink`, is refused before the name is looked at. One
   that's too light is reported after a bad name or motto.
 - An unknown palette or style is refused with the list of known ones. Every refusal has exit code 2, and

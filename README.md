@@ -42,8 +42,8 @@ seed keeps its gags and whatever you leave to it.
 - **`--palette COLOR`** is `teal`, `red`, `green`, `blue` or `plum`, which is the color of the pond.
 - **`--ink COLOR`** replaces the fourth ink, which prints the name, the frame and the big comma. It's six hex
   digits, in either case. A `#` before them is optional, and needs quotes. The color is used exactly, and has
-  to be very dark, so that the name stands out from the other inks. One that's too light is refused, and the
-  refusal names a palette that it works with, if there is one. Teal takes the most colors.
+  to be dark, so that the name stands out. Burgundy, racing green and navy all work, and the lightest gray is
+  `595959`. A color whose WCAG relative luminance is over 0.1 is refused, whatever the palette or seed.
 - **`--lettering STYLE`** is `plain`, `serif`, `italic` or `serif-italic`, for the name. It's never swapped
   for another. If the name is too long in it, the refusal names the first of those that fits.
 
@@ -67,11 +67,13 @@ Those proofs are about which cuts go where, and when. Turning that into a pictur
 face and each cut as SVG shapes, writing the timings as animations, drawing a cut that's under way, and putting
 the pieces together. The proofs also take on trust how SVG's masks work, and which points are inside a cut.
 
-In what you type (src/pasted.stet and src/hex_color.stet):
+In what you type (src/pasted.stet, src/hex_color.stet and src/design.stet):
 - Cleaning a name or a motto drops the characters on a list of invisible ones, and keeps all the others in
   order. That the list is right, and that the cleaned text is what gets carved, are only tested.
 - An ink is read as a color if it's six hex digits, with or without a `#`, and never otherwise. The color has
-  those same digits, in lowercase. That it's dark enough, and is the one in the picture, are only tested.
+  those same digits, in lowercase.
+- With any palette, an ink is refused as too light just when its luminance is over 0.1. Working out the
+  luminance, and that the ink is the one in the picture, are only tested.
 
 It isn't proved that the name and motto can be read, that the duck has lino under it, or that the loop's join
 can't be seen. Those are checked as below.
@@ -119,9 +121,10 @@ For every character, accent and palette:
 - On a few sample characters, any three accents are carved unless two of them go below.
 - The alphabets of 22 languages can be carved. Every character in Unicode is carved as its own capital
   or refused, apart from a list of those that read the same when they're spelled out.
-- The inks go from light to dark. The dark one has a WCAG contrast of at least 4.5 with the paper, the
-  yellow and the orange, and at least 3 with the letters' shading. A shop's ink is refused just when it
-  falls short of that, which is tried on about 5,000 colors with each palette.
+- The inks go from light to dark. A palette's own dark one has a WCAG contrast of at least 4.5 with the paper,
+  the yellow and the orange, and at least 3 with the letters' shading.
+- A shop's ink that's taken has at least 4.5 with the paper and the yellow, and is darker than the shading.
+  That and the limit of 0.1 are tried on about 5,000 colors with each palette.
 
 In Chromium's pixels, for one name and seed, and only if Chromium is installed: both signs equal the inked
 blocks mirrored and stacked, no lino comes back, neither the join nor the change of block shows, and eight

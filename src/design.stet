@@ -12,7 +12,6 @@ import ./hex_color { HexColor }
 import ./lettering { Lettering, Unreadable }
 import ./motto
 import ./shape { Placement, Shape, polygon, rectangle, sliver, stroke, union }
-import ./sign
 
 pub const rounds = 4
 
@@ -71,9 +70,8 @@ pub data Choices {
 // The name is too long in the chosen lettering. This is the first that it does fit in.
 pub data FitsInstead { typeface: Typeface }
 
-// The name would be hard to read in the chosen ink. `suits` is the first palette that it's dark
-// enough for, if there is one.
-pub data TooLight { suits: Scheme? }
+// The name would be hard to read in the chosen ink.
+pub data TooLight {}
 
 pub data Design {
   palette: Palette,
@@ -182,12 +180,9 @@ fn set_name(name: Str, seeds_style: Style, chosen: Typeface?) -> Lettering {
   fail Unreadable.too_long
 }
 
-// These are the colors that can be next to the name. WCAG asks for 4.5 behind ordinary text, and 3
-// for large or bold text, which will do for the letters' shading.
-fn stands_out(ink: HexColor, scheme: Scheme) -> Bool {
-  [sign.paper, scheme.yellow, scheme.orange].all(background => ink.contrast_on(background) >= 4.5)
-    and ink.contrast_on(scheme.deep) >= 3
-}
+// An ink of this luminance is darker than every third ink, and has the contrast of 4.5 that WCAG
+// asks for against the paper and the yellow.
+const lightest_ink = 0.1
 
 // A chosen ink is used as it is, or else refused.
 fn mix_palette(scheme: Scheme, chosen: HexColor?) -> Palette {
@@ -195,10 +190,7 @@ fn mix_palette(scheme: Scheme, chosen: HexColor?) -> Palette {
   claim fails == (chosen is some(color) and color.luminance() > 0.1)
 
   ink = chosen else return scheme.palette()
-  if not stands_out(ink, scheme) {
-    fail TooLight { suits: Scheme.all.first_where(other => stands_out(ink, other)) }
-  }
-
+  if ink.luminance() > lightest_ink { fail TooLight {} }
   Palette { ..scheme.palette(), dark: ink.code }
 }
 

@@ -36,15 +36,8 @@ pub HexColor is FromText {
 
 fn light(level: u8) -> F64 { colors.srgb_to_linear(F64(level) / 255) }
 
-// Relative luminance and contrast are as WCAG 2 defines them.
-fn luminance(code: Str) -> F64 {
-  color = colors.parse(code) else panic("it's a palette's color or a HexColor's code")
+// This is relative luminance, as WCAG 2 defines it.
+pub fn HexColor.luminance(self) -> F64 {
+  color = colors.parse(@code) else panic("it's six hex digits")
   0.2126 * light(color.red()) + 0.7152 * light(color.green()) + 0.0722 * light(color.blue())
-}
-
-pub fn HexColor.luminance(self) -> F64 { luminance(@code) }
-
-// It's under 1 if this color is the lighter of the two.
-pub fn HexColor.contrast_on(self, background: Str) -> F64 {
-  (luminance(background) + 0.05) / (luminance(@code) + 0.05)
 }

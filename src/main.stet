@@ -85,10 +85,7 @@ fn main() -> u8 {
       BadMotto(:no_glyph(missing)) => describe(missing, " in the motto")
       BadMotto(:no_letters) => "the motto needs at least one letter or digit"
       BadMotto(:too_long) => "the motto is too long to stay readable on the sign"
-      TooLight { suits: some(other) } =>
-        "--ink is too light for this palette, but works with --palette {other.name}"
-      TooLight { suits: none } =>
-        "--ink is too light for the name to stand out: choose a darker color"
+      TooLight(_) => "--ink is too light for the name to stand out: choose a darker color"
     })
   }
 

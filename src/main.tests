@@ -452,8 +452,8 @@ test "an ink leaves the title alone, even if the name is the old ink's code" wit
   })
 }
 
-// Any such color is dark enough for every palette.
-type Level = u8 where it <= 0x1c
+// Any such color is dark enough.
+type Level = u8 where it <= 0x59
 
 table Others | options: Str {
   nothing    | ""
