@@ -1,6 +1,9 @@
 // These tests look at where the lines of a set name end.
 import random
 import ./design
+import ./font { Style }
+import ./geometry { Rect, nowhere }
+import ./lettering { Unreadable }
 
 // The name on the sign, with a "|" between its lines and no spaces.
 fn on_the_sign(name: Str) -> Text {
@@ -13,4 +16,104 @@ test "a minus sign stays with its number after a bracket or a quote" {
   expect on_the_sign("Frozen (-18°C) Foods").contains("(-18°C)")
   expect on_the_sign("Ice Bar \"-18°\" Berlin").contains("\"-18°\"")
   expect on_the_sign("Outlet (-70%) Store").contains("(-70%)")
+}
+
+// A plain model of NOTES.md's rules. Its names are in capitals, with a glyph for each character,
+// and have a space at each end. A break is "at" the character that ends its line.
+fn is_alphanumeric(character: Char) -> Bool { character is 'A'..='Z' | '0'..='9' }
+fn is_dash(character: Char) -> Bool { character is '-' | '–' | '—' }
+
+fn is_minus(name: [Char], at: Int) -> Bool {
+  space = name[..at].find_last_where(one => one == ' ') else return false
+  is_dash(name[at])
+    and (not name[space..at].any(one => is_alphanumeric(one))
+      or name[at - 1] is '(' | '/' | ':' | '=')
+}
+
+// Whether the text on each side of a break, as far as the nearest `is_end`, is too long for a line.
+fn is_too_long(name: [Char], at: Int, area: Rect, is_end: fn(Int) -> Bool) -> Bool {
+  var first = at, last = at + 1
+  while name[first - 1] != ' ' and not is_end(first - 1) { first -= 1 }
+  while name[last + 1] != ' ' and not is_end(last) { last += 1 }
+
+  var bounds = nowhere
+  text = name[first..=last].map(one => "{one}").join("")
+  for sort in lettering.set_on_one_line(text, Style {}) { bounds = bounds.joined(sort.bounds) }
+  bounds.width() * 0.8 * lettering.smallest_capital / font.capital_height > area.width()
+}
+
+// What's wrong with a break that isn't at a space, if anything.
+fn fault(name: [Char], at: Int, area: Rect) -> Text? {
+  // Only a run of marks that's longer than a line can leave nowhere better to break.
+  if is_too_long(name, at, area, end => is_alphanumeric(name[end])) { return none }
+
+  if is_minus(name, at) { return "it ends with a minus sign" }
+  none
+}
+
+// The area is so tall that the name takes nearly every break that it's allowed.
+fn expect_good_breaks(text: Str, width: F64) {
+  area = Rect { left: 0, top: 0, right: width, bottom: 100_000 }
+  set = lettering.fit(text, Style {}, area) catch Unreadable(:no_letters) { return }
+  name = " {text} ".char_list()
+  var at = 0
+  for line in set.lines {
+    for glyph in line {
+      at += 1
+      while name[at] == ' ' { at += 1 }
+      expect glyph.text == "{name[at]}"
+    }
+
+    if name[at + 1] != ' ' and fault(name, at, area) is some(reason) {
+      panic("{text} has a bad line at width {width}, up to character {at}: {reason}")
+    }
+  }
+
+  expect name[at + 1..].all(one => one == ' ')
+}
+
+const marks = " -–—,.:;!?)/'\"’”(=+&·•_$°".char_list()
+
+// In the narrowest of these, even the shortest words below are too long for a line.
+const widths = [60.0, 120.0, 600.0]
+
+test "lines end well around a dash, whichever marks are beside it" {
+  set_time_limit(120s)
+  width = each(widths)
+  beside = marks.map(mark => "{mark}") + [""]
+  for before in beside {
+    for after in beside {
+      for word in ["MM", "88"] { expect_good_breaks("WW{before}-{after}{word}", width) }
+    }
+  }
+}
+
+table Word | text: Str {
+  letter   | "I"
+  short    | "BAR"
+  long     | "CHOCOLATERIE"
+  number   | "18"
+  decimal  | "1,000.5"
+}
+
+// The commonest way for it to go wrong is at a dash, so half of the marks are dashes.
+type Mark = dash | other(u8)
+type Marks = List<Mark> where it.size <= 4
+type Parts = List<(Marks, Word)> where it.size <= 8
+type Width = Int where 60 <= it <= 600
+
+fn spelled(mark: Mark) -> Text {
+  match mark {
+    :dash => "-"
+    :other(number) => "{marks[Int(number) % marks.size]}"
+  }
+}
+
+test "lines end well in any mix of words, numbers and marks" (parts: Parts, width: Width) {
+  text = parts.map(((before, word)) => before.map(mark => spelled(mark)).join("") + word.text)
+  expect_good_breaks(text.join(""), F64(width))
+}
+
+test "a run of minus signs that's longer than a line is still set" {
+  expect_good_breaks("{"-".repeat(200)}5", each(widths))
 }
