@@ -223,6 +223,19 @@ test "a command with no choices makes the picture that it always has" with scena
   })
 }
 
+// These digests are from when lines broke after every dash, and the shops needed their `|`.
+test "a name with its own breaks keeps its picture, wherever it would break without them"
+    with scenarios {
+  with_tool(() => {
+    for (name, options, digest) in [
+      ("Frozen|(-18°C) Foods", "--seed 7 --sign", "1c9d217325c6fbe3"),
+      ("Ice Bar|\"-18°\" Berlin", "", "14b1ccfb08c60355"),
+    ] {
+      expect codec.hex(sha256.sha256(run_on(name, options).stdout)[..8]) == digest
+    }
+  })
+}
+
 test "--palette gives the seed's picture in other inks, and changes nothing else" with scenarios {
   with_tool(() => {
     view = each(View.all).option

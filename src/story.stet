@@ -55,25 +55,30 @@ fn Story.keep_luck(edit self) {
   @luck.push(@rng)
 }
 
-fn rehearse(name: Str, seed: u64, choices: Choices) -> List<Rng> {
-  if name.has('|') {
-    // A name that fits only with its own breaks is rehearsed with them.
-    _ = { return stage(lettering.unbroken(name), seed).luck } catch Unreadable(:too_long) {}
+// The luck of the chase with no choices, unless `plan` has the very same shapes.
+fn rehearse(name: Str, seed: u64, plan: Design) -> List<Rng> {
+  // A name that fits only with its own breaks is rehearsed with them.
+  for text in [lettering.unbroken(name), "{name}"] {
+    var rng = random.new(seed)
+    own = design.design(text, edit rng) catch Unreadable(:too_long) { continue }
+    if (Design { ..own, palette: plan.palette }) == plan { return [] }
+    return perform(own, rng, []).luck
   }
 
-  // Colors change no shape.
-  if choices == (Choices { palette: choices.palette, ink: choices.ink }) { return [] }
-  stage(name, seed).luck
+  panic("a name that fits with choices fits without them")
 }
 
 pub fn stage(name: Str, seed: u64, choices: Choices = Choices {}) -> Story {
   var rng = random.new(seed)
   plan = design.design(name, edit rng, choices)
+  perform(plan, rng, rehearse(name, seed, plan))
+}
+
+fn perform(plan: Design, take rng: Rng, take rehearsal: List<Rng>) -> Story {
   cast = casting.cast(edit rng)
   home = cast.acts[0].spot
   duck = Duck { ground: Motion(home), facing: Track(1) }
   guest = Duck { ground: Motion(block.mirror(home)), facing: Track(-1), stance: Cues(:unseen) }
-  rehearsal = rehearse(name, seed, choices)
   var story = Story { design: plan, cast, duck, guest, rng, rehearsal, now: 200 }
 
   story.perform_gags()
