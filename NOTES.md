@@ -40,6 +40,9 @@ None.
 - Zero has no mark, so it differs from O only in width.
 - The name is carved in capitals. It breaks at spaces, hyphens and dashes, but not after a minus sign,
   and inside a word only if that word is too long for any line.
+- A hyphen or dash is a minus sign if no letter or digit comes before it since the last space or the name's
+  start, or if it comes straight after `(`, `/`, `:` or `=`. A line doesn't end after one, unless a space or
+  `|` follows, or it's in a run of marks that's too long for any line.
 - Each `|` in a name starts a new line, and such a name breaks nowhere else. Spaces beside it are ignored,
   and in the title it's one space. The lines are centered, with one height of capital, as large as fits. An
   empty line is refused, even at the start or the end.

@@ -6,6 +6,7 @@
 import math { tau }
 import random { Rng }
 import ./block { face }
+import ./breaks { Rules }
 import ./font { Style, Typeface }
 import ./geometry { Point, Rect, curve, mix, point, polar }
 import ./hex_color { HexColor }
@@ -169,10 +170,13 @@ fn gleams(name: Lettering) -> Shape {
 
 // Some styles take more room than others. A name that doesn't fit in the seed's own gets another.
 // One that doesn't fit in a chosen style is refused.
-fn set_name(name: Str, seeds_style: Style, chosen: Typeface?) -> Lettering {
+fn set_name(name: Str, seeds_style: Style, chosen: Typeface?, rules: Rules) -> Lettering {
   wanted = chosen?.style else seeds_style
   for typeface in Typeface.all.sorted_by(one => one.style != wanted) {
-    set = lettering.fit(name, typeface.style, name_area) catch Unreadable(:too_long) { continue }
+    set = lettering.fit(name, typeface.style, name_area, rules) catch Unreadable(:too_long) {
+      continue
+    }
+
     if chosen is not none and typeface != chosen { fail FitsInstead { typeface } }
     return set
   }
@@ -195,10 +199,16 @@ fn mix_palette(scheme: Scheme, chosen: HexColor?) -> Palette {
 }
 
 // The seed makes its own pick even where there's a choice, so that its later picks stay the same.
-pub fn design(name: Str, edit rng: Rng, choices: Choices = Choices {}) -> Design {
+pub fn design(
+  name: Str,
+  edit rng: Rng,
+  choices: Choices = Choices {},
+  rules: Rules = :careful,
+) -> Design {
   seeds_scheme = pick(edit rng, Scheme.all)
   style = Style { has_serifs: rng.chance(0.6), slant: pick(edit rng, [0.0, 0.0, font.italic]) }
-  backward = set_name(name, style, choices.typeface).placed(Placement { scale: point(-1, 1) })
+  backward =
+    set_name(name, style, choices.typeface, rules).placed(Placement { scale: point(-1, 1) })
   letters = backward.shape()
   outlined = letters.grown(0.8 + backward.size * 0.016)
   shaded = extruded(outlined, backward.size * 0.075)

@@ -180,7 +180,12 @@ pub fn Glyph.is_letter_or_digit(self) -> Bool {
   @text.char_list().any(character => unicode.is_letter(plain(character)) or character.is_digit())
 }
 
-pub fn Glyph.is_dash(self) -> Bool { plain(@text.char_list()[0]) == '-' }
+// A typographer's mark counts as the plain one that it's carved like.
+pub fn Glyph.is_one_of(self, marks: Str) -> Bool {
+  marks.char_list().has(plain(@text.char_list()[0]))
+}
+
+pub fn Glyph.is_dash(self) -> Bool { @is_one_of("-") }
 
 pub fn Glyph.bounds(self) -> Rect {
   var bounds = nowhere

@@ -1,5 +1,6 @@
 // Sets a name in lines, as large as will fit.
 import unicode
+import ./breaks { Rules, Seam }
 import ./font { Glyph, Style, capital_height }
 import ./geometry { Rect, nowhere, point }
 import ./shape { Placement, Shape, union }
@@ -38,28 +39,25 @@ pub fn Lettering.bounds(self) -> Rect {
   bounds
 }
 
-// A glyph in its place on one endless line. A word ends at a space, or after a hyphen or dash.
-pub data Sort {
-  glyph: Glyph,
-  bounds: Rect,
-  is_before_space: Bool,
-  ends_word: Bool,
-  may_split: Bool = false,
-}
+// A glyph in its place on one endless line.
+pub data Sort { glyph: Glyph, bounds: Rect, is_before_space: Bool, seam: Seam, may_end_line: Bool }
 
-pub fn set_on_one_line(text: Str, style: Style) -> List<Sort> {
+pub fn set_on_one_line(text: Str, style: Style, rules: Rules = :careful) -> List<Sort> {
   var sorts = List<Sort>()
   for word in unicode.words(text) {
     glyphs = font.glyphs(word, style)
+    seams = breaks.seams(glyphs, rules)
     for at, glyph in glyphs {
       gap = if at == 0 { word_gap } else { letter_gap }
       x = if sorts.last() is some(before) { before.glyph.advance_to(glyph) + gap } else { 0.0 }
       placed = glyph.placed(Placement { at: point(x, 0) })
-      is_before_space = at == glyphs.size - 1
-
-      // A dash at the start of a word is a minus sign.
-      ends_word = is_before_space or (at > 0 and glyph.is_dash())
-      sorts.push(Sort { bounds: placed.bounds(), glyph: placed, is_before_space, ends_word })
+      sorts.push(Sort {
+        bounds: placed.bounds(),
+        glyph: placed,
+        is_before_space: at == glyphs.size - 1,
+        seam: seams[at],
+        may_end_line: seams[at] == :word_end,
+      })
     }
   }
 
@@ -75,16 +73,23 @@ fn extent(sorts: [Sort]) -> Rect {
 // The most that a line can hold at this scale, in the font's units.
 fn line_width(area: Rect, scale: F64) -> F64 { area.width() / (scale * narrowest) }
 
-// A word may be split only if it's too wide for a line at any size.
-fn mark_long_words(edit sorts: List<Sort>, area: Rect) {
+// A line may end at a worse kind of seam only where the better kinds leave a stretch that's too
+// wide for a line at any size.
+fn open_seams(edit sorts: List<Sort>, area: Rect) {
   longest = line_width(area, smallest_capital / capital_height)
-  var start = 0
-  for end in 1..=sorts.size {
-    if not sorts[end - 1].ends_word { continue }
+  for seam in Seam.all[1..] {
+    var start = 0
+    for end in 1..=sorts.size {
+      if not sorts[end - 1].may_end_line { continue }
 
-    is_long = extent(sorts[start..end]).width() > longest
-    for at in start..end { sorts[at].may_split = is_long }
-    start = end
+      if extent(sorts[start..end]).width() > longest {
+        for at in start..end {
+          if sorts[at].seam == seam { sorts[at].may_end_line = true }
+        }
+      }
+
+      start = end
+    }
   }
 }
 
@@ -95,13 +100,15 @@ data Line { start: Size, end: Size }
 fn wrap(sorts: [Sort], width: F64) -> List<Line>? {
   var lines = List<Line>(), start: Size = 0
   while start < sorts.size {
-    var end = start, fitting = start
+    var end = start, split = start, fitting = start
     while fitting < sorts.size and sorts[fitting].bounds.right - sorts[start].bounds.left <= width {
-      if sorts[fitting].ends_word { end = fitting + 1 }
+      sort = sorts[fitting]
       fitting += 1
+      if not sort.may_end_line { continue }
+      if sort.seam == :word_end { end = fitting } else { split = fitting }
     }
 
-    if end == start and sorts[start].may_split { end = fitting }
+    if end == start { end = split }
     if end == start { return none }
     lines.push(Line { start, end })
     start = end
@@ -159,11 +166,11 @@ fn centered(sorts: [Sort], lines: [Line], area: Rect, scale: F64) -> Lettering {
 }
 
 // Each `|` starts a new line, and a name that has one breaks nowhere else.
-pub fn fit(name: Str, style: Style, area: Rect) -> Lettering {
+pub fn fit(name: Str, style: Style, area: Rect, rules: Rules = :careful) -> Lettering {
   var sorts = List<Sort>(), typed = List<Line>()
   for line in name.split('|') {
     start = sorts.size
-    sorts.append(set_on_one_line(line, style))
+    sorts.append(set_on_one_line(line, style, rules))
     typed.push(Line { start, end: sorts.size })
   }
 
@@ -171,7 +178,7 @@ pub fn fit(name: Str, style: Style, area: Rect) -> Lettering {
   if has_breaks and typed.any(line => line.start == line.end) { fail Unreadable.empty_line }
   if not sorts.any(sort => sort.glyph.is_letter_or_digit()) { fail Unreadable.no_letters }
 
-  mark_long_words(edit sorts, area)
+  open_seams(edit sorts, area)
   var size = largest_capital
   while size >= smallest_capital {
     scale = size / capital_height

@@ -4,6 +4,7 @@ part carving, fates, finale, footing, gags, hiding, printing
 
 import random { Rng }
 import ./block { Block, Cut, face }
+import ./breaks { Rules }
 import ./casting { Act, Cast }
 import ./design { Choices, Design, between }
 import ./duck { Duck, Face, Stance }
@@ -37,7 +38,7 @@ pub type Story {
   pub readonly poster: Int = 0,      // the moment that best stands for the whole cartoon
   now: Int = 0,
   rng: Rng,
-  rehearsal: List<Rng>,  // the `luck` of the chase that has no choices, if this is another
+  rehearsal: List<Rng>,  // the `luck` of the chase that was rehearsed, if this is another
   luck: List<Rng> = [],  // the generator after each call of `keep_luck`
 }
 
@@ -55,12 +56,17 @@ fn Story.keep_luck(edit self) {
   @luck.push(@rng)
 }
 
-// The luck of the chase with no choices, unless `plan` has the very same shapes.
+// The luck of the chase with no choices and rough breaks, unless `plan` has the very same shapes.
 fn rehearse(name: Str, seed: u64, plan: Design) -> List<Rng> {
-  // A name that fits only with its own breaks is rehearsed with them.
-  for text in [lettering.unbroken(name), "{name}"] {
+  // A name that fits only with careful breaks, or only with its own, is rehearsed with those.
+  whole = lettering.unbroken(name)
+  for (text, rules) in [
+    (whole[..], Rules.rough),
+    (whole[..], Rules.careful),
+    (name, Rules.careful),
+  ] {
     var rng = random.new(seed)
-    own = design.design(text, edit rng) catch Unreadable(:too_long) { continue }
+    own = design.design(text, edit rng, Choices {}, rules) catch Unreadable(:too_long) { continue }
     if (Design { ..own, palette: plan.palette }) == plan { return [] }
     return perform(own, rng, []).luck
   }

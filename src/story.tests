@@ -270,6 +270,10 @@ test "line breaks keep the seed's gags" (seed: u64) {
   expect_same_gags(stage("The|Old|Red|Lion", seed), stage("The Old Red Lion", seed))
 }
 
+test "line breaks keep the gags of a name that the rehearsal breaks in the wrong place" {
+  expect_same_gags(stage("Frozen|(-18°C)|Foods", 7), stage("Frozen (-18°C) Foods", 7))
+}
+
 // Left to itself, this name has a tall accent on two lines, and not just on one.
 test "a name that fits only with its own breaks is staged, and keeps its gags" {
   (plain, accented) = ("H".repeat(14), "E" + "\u{301}".repeat(10) + "H".repeat(13))
