@@ -18,6 +18,12 @@ test "a minus sign stays with its number after a bracket or a quote" {
   expect on_the_sign("Outlet (-70%) Store").contains("(-70%)")
 }
 
+test "closing marks stay with the hyphen before them, and the line can end after them" {
+  expect on_the_sign("Huber Obst-, Wein- und Gartenbau").contains("OBST-,")
+  expect on_the_sign("Meyer (Fahrrad-)Werkstatt").contains("-)|WERKSTATT")
+  expect on_the_sign("Meyer Damen-/Herrenmode").contains("DAMEN-/|HERRENMODE")
+}
+
 // A plain model of NOTES.md's rules. Its names are in capitals, with a glyph for each character,
 // and have a space at each end. A break is "at" the character that ends its line.
 fn is_alphanumeric(character: Char) -> Bool { character is 'A'..='Z' | '0'..='9' }
