@@ -36,6 +36,16 @@ fn is_minus(name: [Char], at: Int) -> Bool {
       or name[at - 1] is '(' | '/' | ':' | '=')
 }
 
+fn is_closing(name: [Char], at: Int) -> Bool {
+  name[at] is ',' | '.' | ':' | ';' | '!' | '?' | ')' | '/'
+    or (name[at] is '\'' | '"' | '’' | '”' and not is_alphanumeric(name[at + 1]))
+}
+
+// The dash that this character is, or that only closing marks lead back to.
+fn dash_of(name: [Char], at: Int) -> Int? {
+  if is_dash(name[at]) { at } else if is_closing(name, at) { dash_of(name, at - 1) } else { none }
+}
+
 // Whether the text on each side of a break, as far as the nearest `is_end`, is too long for a line.
 fn is_too_long(name: [Char], at: Int, area: Rect, is_end: fn(Int) -> Bool) -> Bool {
   var first = at, last = at + 1
@@ -54,6 +64,10 @@ fn fault(name: [Char], at: Int, area: Rect) -> Text? {
   if is_too_long(name, at, area, end => is_alphanumeric(name[end])) { return none }
 
   if is_minus(name, at) { return "it ends with a minus sign" }
+  if dash_of(name, at) is not none and is_closing(name, at + 1) {
+    return "it leaves a closing mark behind"
+  }
+
   none
 }
 
