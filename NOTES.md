@@ -42,7 +42,10 @@ None.
   and inside a word only if that word is too long for any line.
 - A hyphen or dash is a minus sign if no letter or digit comes before it since the last space or the name's
   start, or if it comes straight after `(`, `/`, `:` or `=`. A line doesn't end after one, unless a space or
-  `|` follows, or it's in a run of marks that's too long for any line.
+  `|` follows.
+- The closing marks are `, . : ; ! ? ) /`, and a quote or apostrophe with no letter or digit straight after it.
+  Any that come straight after a hyphen or dash stay with it, and the line may end after them instead, unless
+  it's a minus sign. Only a run of marks that's too long for any line is broken against these two rules.
 - Each `|` in a name starts a new line, and such a name breaks nowhere else. Spaces beside it are ignored,
   and in the title it's one space. The lines are centered, with one height of capital, as large as fits. An
   empty line is refused, even at the start or the end.

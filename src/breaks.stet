@@ -3,9 +3,9 @@ import ./font { Glyph }
 
 // What's between a glyph and the next, from the best place to break to the worst.
 pub type Seam =
-  | word_end  // a space, or after a hyphen or dash
+  | word_end  // a space, or after a hyphen or dash and its closing marks
   | inner     // anywhere else in a word
-  | bond      // after a minus sign
+  | bond      // after a minus sign, or between a dash and its closing marks
 
 // No sign is printed by the rough rules, but a chase is rehearsed by them, and its gags' details
 // depend on where the letters were. So changing them would change the pictures of names that have a
@@ -26,18 +26,34 @@ pub fn seams(glyphs: [Glyph], rules: Rules) -> List<Seam> {
   }
 }
 
+// Whether each glyph is a minus sign.
+fn minus_signs(glyphs: [Glyph]) -> List<Bool> {
+  first = glyphs.find_where(glyph => glyph.is_letter_or_digit()) else glyphs.size
+  List.filled_by(
+    glyphs.size,
+    at => glyphs[at].is_dash() and (at < first or glyphs[at - 1].is_one_of("(/:=")),
+  )
+}
+
+fn is_closing_mark(glyphs: [Glyph], at: Int) -> Bool {
+  if glyphs[at].is_one_of(",.:;!?)/") { return true }
+  glyphs[at].is_one_of("'\"")
+    and not (glyphs.get(at + 1) is some(next) and next.is_letter_or_digit())
+}
+
 fn careful_seams(glyphs: [Glyph]) -> List<Seam> {
-  var found = List<Seam>(), has_begun = false
+  is_minus = minus_signs(glyphs)
+  var found = List<Seam>()
+  var dash: Int? = none  // the one that this glyph is, or is a closing mark of
   for at, glyph in glyphs {
-    is_minus = glyph.is_dash() and (not has_begun or glyphs[at - 1].is_one_of("(/:="))
-    if glyph.is_letter_or_digit() { has_begun = true }
+    if glyph.is_dash() { dash = at } else if not is_closing_mark(glyphs, at) { dash = none }
 
     found.push(
       if at == glyphs.size - 1 {
         :word_end
-      } else if is_minus {
+      } else if is_minus[at] or (dash is not none and is_closing_mark(glyphs, at + 1)) {
         :bond
-      } else if glyph.is_dash() {
+      } else if dash is some(start) and not is_minus[start] {
         :word_end
       } else {
         :inner

@@ -24,6 +24,11 @@ test "closing marks stay with the hyphen before them, and the line can end after
   expect on_the_sign("Meyer Damen-/Herrenmode").contains("DAMEN-/|HERRENMODE")
 }
 
+test "a quote closes only if no letter or digit is straight after it" {
+  expect on_the_sign("Fahrrad-“Werkstatt”") == "FAHRRAD-|“WERKSTATT”"
+  expect on_the_sign("„Fahrrad-“/Werkstatt") == "„FAHRRAD-“/|WERKSTATT"
+}
+
 // A plain model of NOTES.md's rules. Its names are in capitals, with a glyph for each character,
 // and have a space at each end. A break is "at" the character that ends its line.
 fn is_alphanumeric(character: Char) -> Bool { character is 'A'..='Z' | '0'..='9' }
