@@ -29,6 +29,14 @@ test "a quote closes only if no letter or digit is straight after it" {
   expect on_the_sign("„Fahrrad-“/Werkstatt") == "„FAHRRAD-“/|WERKSTATT"
 }
 
+test "a word that's too long for a line breaks at its marks, and one that fits doesn't" {
+  expect on_the_sign("Boulangerie/Pâtisserie/Chocolaterie")
+    == "BOULANGERIE/|PÂTISSERIE/|CHOCOLATERIE"
+  expect on_the_sign("Kitchen+Bathroom+Bedroom+Showroom") == "KITCHEN+BATHROOM+|BEDROOM+SHOWROOM"
+  expect on_the_sign("Kitchen+Bathroom") == "KITCHEN+BATHROOM"
+  expect on_the_sign("24/7") == "24/7"
+}
+
 // A plain model of NOTES.md's rules. Its names are in capitals, with a glyph for each character,
 // and have a space at each end. A break is "at" the character that ends its line.
 fn is_alphanumeric(character: Char) -> Bool { character is 'A'..='Z' | '0'..='9' }
