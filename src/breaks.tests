@@ -59,6 +59,43 @@ fn dash_of(name: [Char], at: Int) -> Int? {
   if is_dash(name[at]) { at } else if is_closing(name, at) { dash_of(name, at - 1) } else { none }
 }
 
+// Whether a break is between a minus sign and the first digit of its number.
+fn is_before_number(name: [Char], at: Int) -> Bool {
+  var first = at + 1, last = at
+  while name[first - 1] != ' ' and not is_alphanumeric(name[first - 1]) { first -= 1 }
+  while name[last + 1] != ' ' and not is_alphanumeric(name[last + 1]) { last += 1 }
+  name[last + 1].is_digit() and any sign in first..=at { is_minus(name, sign) }
+}
+
+// Whether a break is among the digits, points and commas of a number that has a minus sign.
+fn is_in_number(name: [Char], at: Int) -> Bool {
+  var start = at
+  while name[start] is '0'..='9' | '.' | ',' {
+    if name[start].is_digit() and is_before_number(name, start - 1) {
+      return name[at + 1].is_digit()
+    }
+
+    start -= 1
+  }
+
+  false
+}
+
+fn ends_word(name: [Char], at: Int) -> Bool {
+  dash_of(name, at) is some(dash)
+    and not is_minus(name, dash)
+    and not is_closing(name, at + 1)
+    and not is_before_number(name, at)
+}
+
+fn ends_piece(name: [Char], at: Int) -> Bool {
+  ends_word(name, at)
+    or (name[at] is '/' | '+' | '&' | '·' | '•' | ',' | '.' | ':' | ';' | '_'
+      and not is_closing(name, at + 1)
+      and not is_minus(name, at - 1)
+      and not is_before_number(name, at))
+}
+
 // Whether the text on each side of a break, as far as the nearest `is_end`, is too long for a line.
 fn is_too_long(name: [Char], at: Int, area: Rect, is_end: fn(Int) -> Bool) -> Bool {
   var first = at, last = at + 1
@@ -73,10 +110,29 @@ fn is_too_long(name: [Char], at: Int, area: Rect, is_end: fn(Int) -> Bool) -> Bo
 
 // What's wrong with a break that isn't at a space, if anything.
 fn fault(name: [Char], at: Int, area: Rect) -> Text? {
+  if not ends_word(name, at) and not is_too_long(name, at, area, end => ends_word(name, end)) {
+    return "it splits a word that fits"
+  }
+
+  if not ends_piece(name, at) and not is_too_long(name, at, area, end => ends_piece(name, end)) {
+    return "it splits a piece that fits"
+  }
+
+  if is_in_number(name, at)
+      and not is_too_long(
+        name,
+        at,
+        area,
+        end => ends_piece(name, end) and not is_in_number(name, end),
+      ) {
+    return "it parts a minus sign from some of its number"
+  }
+
   // Only a run of marks that's longer than a line can leave nowhere better to break.
   if is_too_long(name, at, area, end => is_alphanumeric(name[end])) { return none }
 
   if is_minus(name, at) { return "it ends with a minus sign" }
+  if is_before_number(name, at) { return "it parts a minus sign from its number" }
   if dash_of(name, at) is not none and is_closing(name, at + 1) {
     return "it leaves a closing mark behind"
   }
@@ -117,6 +173,16 @@ test "lines end well around a dash, whichever marks are beside it" {
   for before in beside {
     for after in beside {
       for word in ["MM", "88"] { expect_good_breaks("WW{before}-{after}{word}", width) }
+    }
+  }
+}
+
+test "lines end well at any two marks in a long word" {
+  set_time_limit(120s)
+  (left, right) = each(("WW", "MM"), ("W/-1", "8"), ("W/-", "8"))
+  for first in marks {
+    for second in marks.map(mark => "{mark}") + [""] {
+      expect_good_breaks("WWW/{left}{first}{second}{right}/MMM", 120)
     }
   }
 }
