@@ -23,6 +23,8 @@ None.
 10. When I give an ink and get a picture, its fourth ink is exactly that color, wherever that ink shows, and
     nothing else in it has changed.
 11. An ink that works with one seed or palette works with them all, and I can read my name in it.
+12. Unless I typed the break, or a piece is too long for any line, no line break splits a word's letters, parts
+    a minus sign from its number, or parts a closing mark from the hyphen before it.
 
 ## Other rules
 - Every sign has a motto under the name. Unless I give one, it's one of six, such as "OPEN, MOSTLY". Any
@@ -38,14 +40,17 @@ None.
 - A motto is too long if its capitals would be under a thirtieth of the block's height, for any name and
   seed. The big comma never shrinks, so there's less room for accents when it stands beneath two lines.
 - Zero has no mark, so it differs from O only in width.
-- The name is carved in capitals. It breaks at spaces, hyphens and dashes, but not after a minus sign,
-  and inside a word only if that word is too long for any line.
+- The name is carved in capitals. Its words end at spaces, hyphens and dashes, even no-break ones, and a
+  line may end there. A word that fits on a line, such as `24/7`, stays whole.
 - A hyphen or dash is a minus sign if no letter or digit comes before it since the last space or the name's
   start, or if it comes straight after `(`, `/`, `:` or `=`. A line doesn't end after one, unless a space or
   `|` follows.
 - The closing marks are `, . : ; ! ? ) /`, and a quote or apostrophe with no letter or digit straight after it.
   Any that come straight after a hyphen or dash stay with it, and the line may end after them instead, unless
   it's a minus sign. Only a run of marks that's too long for any line is broken against these two rules.
+- A word that's too long for any line may break after `/ + & · , . : ; _`, though not just before a closing
+  mark, nor if that mark is straight after a minus sign. Only a piece that's still too long for any line is
+  split elsewhere. A minus sign keeps all of its number, as in `-.5`, `-$5` and `-1,000`, if that can fit.
 - Each `|` in a name starts a new line, and such a name breaks nowhere else. Spaces beside it are ignored,
   and in the title it's one space. The lines are centered, with one height of capital, as large as fits. An
   empty line is refused, even at the start or the end.

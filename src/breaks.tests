@@ -32,9 +32,15 @@ test "a quote closes only if no letter or digit is straight after it" {
 test "a word that's too long for a line breaks at its marks, and one that fits doesn't" {
   expect on_the_sign("Boulangerie/Pâtisserie/Chocolaterie")
     == "BOULANGERIE/|PÂTISSERIE/|CHOCOLATERIE"
-  expect on_the_sign("Kitchen+Bathroom+Bedroom+Showroom") == "KITCHEN+BATHROOM+|BEDROOM+SHOWROOM"
+  expect on_the_sign("Kitchen+Bathroom+Bedroom+Showroom") == "KITCHEN+BATHROOM+|BEDROOM+|SHOWROOM"
   expect on_the_sign("Kitchen+Bathroom") == "KITCHEN+BATHROOM"
   expect on_the_sign("24/7") == "24/7"
+}
+
+test "a minus sign keeps all of its number in a word that's too long for a line" {
+  number = each("-.5", "-$.50", "-18,5°C", "--5")
+  name = "{"I".repeat(each(1..30))}/Tiefkühlkost/{number}/Lagerung/Transport"
+  expect on_the_sign(name).contains(number)
 }
 
 // A plain model of NOTES.md's rules. Its names are in capitals, with a glyph for each character,

@@ -186,6 +186,7 @@ pub fn Glyph.is_one_of(self, marks: Str) -> Bool {
 }
 
 pub fn Glyph.is_dash(self) -> Bool { @is_one_of("-") }
+pub fn Glyph.is_digit(self) -> Bool { @is_one_of("0123456789") }
 
 pub fn Glyph.bounds(self) -> Rect {
   var bounds = nowhere

@@ -96,7 +96,8 @@ fn open_seams(edit sorts: List<Sort>, area: Rect) {
 // The sorts from `start` up to `end`.
 data Line { start: Size, end: Size }
 
-// Fills each line in turn. Returns none if something that can't be split is wider than a line.
+// Fills each line in turn, and splits a piece only if it starts the line. Returns none if something
+// that can't be split is wider than a line.
 fn wrap(sorts: [Sort], width: F64) -> List<Line>? {
   var lines = List<Line>(), start: Size = 0
   while start < sorts.size {
@@ -105,7 +106,7 @@ fn wrap(sorts: [Sort], width: F64) -> List<Line>? {
       sort = sorts[fitting]
       fitting += 1
       if not sort.may_end_line { continue }
-      if sort.seam == :word_end { end = fitting } else { split = fitting }
+      if sort.seam is :word_end | :piece_end { end = fitting } else { split = fitting }
     }
 
     if end == start { end = split }
