@@ -114,7 +114,7 @@ fn spelling(typed: Str) -> Text { glyphs(typed, Style {}).map(found => found.tex
 test spelling {
   "ĳĲŀĿŉſẛﬀﬁﬂﬃﬄﬅﬆ" => "IJIJL·L·ʼNSṠFFFIFLFFIFFLSTST"
   "ǄǅǆǇǈǉǊǋǌǱǲǳ"   => "DŽDŽDŽLJLJLJNJNJNJDZDZDZ"
-  "Ⅳⅻ№℅₨"          => "IVXIINOC/ORS"
+  "Ⅳⅻ№℅₨"          => "IVXIINºC/ORS"
   "‑․‥…‼⁇⁈⁉´"      => "‐......!!???!!?'"
   "Ｂｏ（１）￡"   => "BO(1)£"
   "𝐁𝐨𝟏ℬℓ"          => "BO1BL"

@@ -568,3 +568,21 @@ test "a bad name or motto is reported after a mistyped ink, but before a light o
     expect with_motto(name, text, "--ink white") == run_on("Bo", "--ink white")
   })
 }
+
+test "№ is carved as Nº in a name and a motto, and stays in the title" with scenarios {
+  with_tool(() => {
+    view = each(View.all).option
+    expect with_motto("Cafe №1", "№1, mostly", "{view} -o numero.svg") == CommandResult {}
+    expect read_file("numero.svg") == with_motto("Cafe Nº1", "Nº1, mostly", view).stdout
+      .replace("<title>Cafe Nº1", "<title>Cafe №1")
+  })
+}
+
+test "№ is refused with an accent" with scenarios {
+  with_tool(() => {
+    expect run_on("Cafe №\u{301}1") == cant_carve("№\u{301}", "U+2116 U+0301")
+    expect with_motto("Cafe", "№\u{301}1") == refusal(
+      "can't carve \"№\u{301}\" (U+2116 U+0301) in the motto: respell it or leave it out"
+    )
+  })
+}
