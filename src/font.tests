@@ -94,7 +94,7 @@ test "a raised mark is much smaller than O, A or 0, and its top is level with th
 }
 
 test "a raised mark takes no accent" {
-  mark = each("º", "ª", "°")
+  mark = each("º", "ª", "°", "№")
   for code in 0x300..=0x36f {
     typed = "{mark}{Char.of(u32(code)) else panic("it's an accent")}"
     expect glyphs(typed, Style {}) fails NoGlyph { .. }
@@ -126,7 +126,7 @@ test "characters that are like º, ª or °, or that the font lacks, are refused
 
 table may_be_respelled(character: Char) -> Bool {
   'ẞ' or 'Ĳ'..='ĳ' or 'Ŀ'..='ŀ' or 'Ǆ'..='ǌ' or 'Ǳ'..='ǳ' or 'ﬀ'..='ﬆ' => true  // two letters in one
-  'Ⅰ'..='ⅿ' or '№' or '℅' or '₨'              => true  // numerals and short words
+  'Ⅰ'..='ⅿ'                                   => true  // numerals
   '‑' or '․'..='…' or '‼' or '⁇'..='⁉' or '´' => true  // punctuation
   '︐'..='﹫' or '！'..='￡'                  => true  // East Asian widths
   '𝐀'..='𝟿' or '\u{1ccf0}'..='\u{1ccf9}' or '\u{1fbf0}'..='\u{1fbf9}' => true  // fancy typefaces
@@ -134,19 +134,20 @@ table may_be_respelled(character: Char) -> Bool {
   else                                        => false
 }
 
-test "any other character in Unicode is carved as its own capital, or refused" {
+// Unicode's plain spelling of a symbol loses how it looks, so each one has to be listed here.
+test "any other character in Unicode is carved as its own capital, or as it reads, or refused" {
   set_time_limit(120s)
-  var changed = ""
+  var changed = List<Text>()
   for code in 0..=0x10ffff {
     character = Char.of(u32(code)) else continue
     if unicode.category(character) is :unassigned | :private_use { continue }
 
     spelled = spelling("{character}") catch _ { continue }
     is_itself = spelled == unicode.nfc(unicode.upper("{character}"))
-    if not is_itself and not may_be_respelled(character) { changed.push_char(character) }
+    if not is_itself and not may_be_respelled(character) { changed.push("{character} {spelled}") }
   }
 
-  expect changed == ""
+  expect changed == ["₨ RS", "℅ C/O", "№ Nº"]
 }
 
 // The letters that each has beyond A to Z.
