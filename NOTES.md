@@ -70,7 +70,7 @@ None.
   its stars. But the bite is out of the last letter of the top line that has one, so it moves if a choice
   changes that line.
 - º, ª and ° are carved small, with their tops level with the capitals'. º and ª have a bar under them,
-  and ° has none. One with an accent is refused.
+  and ° has none. One with an accent is refused. № is carved just as `Nº` is, but stays as it is in the title.
 - Ligatures, Roman numerals and letters in fancy typefaces are spelled out in plain capitals. Other raised,
   lowered and circled characters, such as ², ₂, ™ and ®, are refused, since full size would change the name.
 - A name is never printed with a gap in it. One with a character that the font lacks, such as « », [ ] or

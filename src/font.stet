@@ -147,13 +147,14 @@ fn has_plain_spelling(character: Char) -> Bool {
     :uppercase_letter | :lowercase_letter | :titlecase_letter => true
     :decimal_number | :letter_number => true
     :dash_punctuation | :other_punctuation | :currency_symbol => true
-    else => character is '！'..='～' | '№' | '℅'
+    else => character is '！'..='～' | '℅'
   }
 }
 
 fn spelled_out(typed: Str) -> Text {
   if typed == "´" { return "'" }   // People type this accent for an apostrophe.
   if typed == "ẞ" { return "SS" }  // This is how "ß" comes out in capitals.
+  if typed.strip_prefix("№") is some(accents) { return "Nº{accents}" }
   if has_plain_spelling(typed.char_list()[0]) { unicode.nfkc(typed) } else { typed }
 }
 
