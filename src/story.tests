@@ -274,6 +274,13 @@ test "line breaks keep the gags of a name that the rehearsal breaks in the wrong
   expect_same_gags(stage("Frozen|(-18°C)|Foods", 7), stage("Frozen (-18°C) Foods", 7))
 }
 
+test "a name that fits only with careful breaks is staged, and keeps its gags" {
+  name = "Bo Quack/Quack/Quack/Quack/Quack/Duck ".repeat(3)
+  var rng = random.new(1)
+  expect design.design(name, edit rng, Choices {}, :rough) fails Unreadable.too_long
+  expect_same_gags(stage(name, 1, Choices { typeface: :plain }), stage(name, 1))
+}
+
 // Left to itself, this name has a tall accent on two lines, and not just on one.
 test "a name that fits only with its own breaks is staged, and keeps its gags" {
   (plain, accented) = ("H".repeat(14), "E" + "\u{301}".repeat(10) + "H".repeat(13))

@@ -34,6 +34,14 @@ expect_text out '</svg>'
 expect_exit 2 "$PROGRAM" "$(yes Quack | head -n 10000 | tr '\n' ' ')"
 expect_text err 'too long'
 
+# The same for one word that's joined by marks, and for one of nothing but minus signs.
+expect_exit 0 "$PROGRAM" "$(yes Quack | head -n 20 | tr '\n' '/')"
+expect_text out '</svg>'
+expect_exit 2 "$PROGRAM" "$(yes 'Quack-,(-1,0' | head -n 5000 | tr '\n' '/')"
+expect_text err 'too long'
+expect_exit 2 "$PROGRAM" -- "$(yes - | head -n 60000 | tr -d '\n')5"
+expect_text err 'too long'
+
 # The same with every choice, for the most lines and about the longest motto.
 line='Duck Duck Duck Duck Duck Duck'
 expect_exit 0 "$PROGRAM" "$line|$line|$line|$line|$line|$line" --palette plum --lettering italic \
