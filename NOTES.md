@@ -1,7 +1,8 @@
 # Notes
 
 ## Open questions about the spec
-None.
+- Is a quote enough to make a minus sign? Only `(`, `/`, `:` and `=` are, once a word has had a letter or digit.
+  So `Bar "-18°"` is safe, but `Bar:"-18°"` and `Bar,-18°`, with no space, can break after the dash.
 
 ## Rules that must always hold
 1. Lino that's been carved away never comes back during a printing.
@@ -17,7 +18,8 @@ None.
    a dash may need `--` before it for this.
 8. A choice of line breaks, motto, palette, lettering or ink changes only what I chose. The seed keeps its
    gags, their order and places, and whatever I left to it. Choosing the motto, palette, lettering or ink that
-   I'd have got anyway gives the same bytes, and a command with no choices makes the picture it always has.
+   I'd have got anyway gives the same bytes, and a command with no choices makes the picture it always has,
+   unless that had a bad line break or a full-size O for №.
 9. I can read every word of my motto on the finished sign. It stays in the pond, and no ripple, gag's mark
    or big comma touches its letters or accents.
 10. When I give an ink and get a picture, its fourth ink is exactly that color, wherever that ink shows, and
@@ -51,6 +53,7 @@ None.
 - A word that's too long for any line may break after `/ + & · , . : ; _`, though not just before a closing
   mark, nor if that mark is straight after a minus sign. Only a piece that's still too long for any line is
   split elsewhere. A minus sign keeps all of its number, as in `-.5`, `-$5` and `-1,000`, if that can fit.
+- A lowercase i is carved as I, so a Turkish name needs İ typed.
 - Each `|` in a name starts a new line, and such a name breaks nowhere else. Spaces beside it are ignored,
   and in the title it's one space. The lines are centered, with one height of capital, as large as fits. An
   empty line is refused, even at the start or the end.

@@ -13,9 +13,13 @@ print. A loop lasts about 75 seconds. It needs no script or font, so it plays in
 
 The seed, which is 1 unless you give one, picks the gags and their order, the palette, the lettering
 and the motto. A name can have the Latin letters and accents of most European languages, Turkish and
-Vietnamese, digits, and `& . , ' " ! ? ¡ ¿ : ; - · _ = + / ( ) * # % @ $ £ € º ª °`. It can be about 120
-characters long, or less with many accents. Near that limit the letters' outline is dashed, and fine marks
+Vietnamese, digits, and `& . , ' " ! ? ¡ ¿ : ; - · _ = + / ( ) * # % @ $ £ € º ª ° №`. It can be about
+120 characters long, or less with many accents. Near that limit the letters' outline is dashed, and fine marks
 such as those of Ő and Õ can look alike.
+
+Lines break at spaces, hyphens and dashes. A minus sign stays with its number, as in `(-18°C)`, and a hyphen
+with the marks that close it, as in `Obst-,`. A word that's too long for any line breaks after marks such as
+`/` and `+`, and between letters only if that isn't enough. NOTES.md has the exact rules.
 
 A name that can't be carved readably is refused with exit code 2. For a character that the font lacks, or
 a letter with two accents below it, you get the code of the first one:
@@ -98,8 +102,13 @@ seeds, and names of several shapes:
 - º, ª and ° print whole, even beside the letter that's bitten.
 - Invisible characters change nothing that the command prints, and a refusal's codes are enough to mend a name.
 - In the story, each gag's mark shows in the right ink, and the gouge is at each cut as it's made.
-- A word is split only if it's too long for a line, and the longest name that fits is the same for each seed.
+- The longest name that fits is the same for each seed.
 - A seed repeats its cartoon, and the next seed moves the duck differently.
+
+For where lines break, against a plain model of the rules, with each pair of marks around a dash or in a long
+word, and with generated names:
+- A word or a piece of one is split only if it's too long for a line.
+- No break parts a minus sign from its number, or a dash from its closing marks, if they can fit on a line.
 
 For a shop's own choices, over generated mottos, lines and seeds:
 - The name can be read, the sign is the block's impressions, no lino comes back, and the duck has lino under
@@ -112,7 +121,7 @@ For a shop's own choices, over generated mottos, lines and seeds:
 - An ink gives the picture without it, with that color in place of each use of the fourth ink.
 
 On examples only: a palette changes just the colors, choosing what the seed would have picked gives the same
-bytes, and seven commands give the bytes that they gave before there were choices.
+bytes, № gives the picture of `Nº`, and nine commands give bytes that are on record.
 
 For every character, accent and palette:
 - Each character and accent fits its picture in every style. No plain character fits another's, or fits
@@ -132,9 +141,10 @@ blocks mirrored and stacked, no lino comes back, neither the join nor the change
 
 ## Where things are
 - design.stet, lettering.stet, motto.stet, font.stet and figures.stet make the shapes, which trace.stet
-  outlines.
+  outlines. breaks.stet says where a name's lines may end.
 - casting.stet picks a seed's gags. story.stet and its parts stage them, as cuts and as tracks of movement.
-  A chase with choices is first rehearsed without them, and takes its random numbers from that.
+  A chase is first rehearsed with no choices and with rough line breaks, unless that would make no difference,
+  and takes its random numbers from that.
 - cartoon.stet draws the story, and reel.stet writes the tracks as SVG animation.
 - For tests, player.tests plays an SVG, painter.tests paints it, and reader.tests reads letters by the
   pictures in specimens.txt. A new character in alphabet.txt needs a picture there.

@@ -9,9 +9,8 @@ pub type Seam =
   | inner      // anywhere else in a word
   | bond       // between a minus sign and what it's for, or a dash and its closing marks
 
-// No sign is printed by the rough rules, but a chase is rehearsed by them, and its gags' details
-// depend on where the letters were. So changing them would change the pictures of names that have a
-// `|`.
+// Signs are printed by the careful rules. The rough ones only set the name in a rehearsal, which
+// decides the gags' details. They mustn't change, or the pictures of names with a `|` would too.
 pub type Rules = careful | rough
 
 // The seam after each glyph of some text that has no spaces.
