@@ -15,11 +15,13 @@ The seed, which is 1 unless you give one, picks the gags and their order, the pa
 and the motto. A name can have the Latin letters and accents of most European languages, Turkish and
 Vietnamese, digits, and `& . , ' " ! ? ¡ ¿ : ; - · _ = + / ( ) * # % @ $ £ € º ª ° №`. It can be about
 120 characters long, or less with many accents. Near that limit the letters' outline is dashed, and fine marks
-such as those of Ő and Õ can look alike.
+such as those of Ő and Õ can look alike. The name is carved in capitals, and a lowercase i becomes I, so a
+Turkish name needs İ typed.
 
 Lines break at spaces, hyphens and dashes. A minus sign stays with its number, as in `(-18°C)`, and a hyphen
 with the marks that close it, as in `Obst-,`. A word that's too long for any line breaks after marks such as
-`/` and `+`, and between letters only if that isn't enough. NOTES.md has the exact rules.
+`/` and `+`, and between letters only if that isn't enough. NOTES.md has the exact rules. No-break spaces and
+hyphens break like ordinary ones, so use `|` to keep words together.
 
 A name that can't be carved readably is refused with exit code 2. For a character that the font lacks, or
 a letter with two accents below it, you get the code of the first one:
