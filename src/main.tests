@@ -107,8 +107,20 @@ test "a still and the sign have no animation" with scenarios {
       picture = run_command("Bo {options}").stdout
       expect picture.starts_with("<svg ") and not picture.contains("<animate")
     }
+  })
+}
 
-    expect run_command("Bo --sign --at 2s").exit_code == 2
+test "--sign and --at are refused together" with scenarios {
+  with_tool(() => {
+    refused = run_command("{each("Bo", "Bakery")} --sign --at 2s")
+    expect refused.exit_code == 2 and refused.stdout == "" and refused.stderr.contains("together")
+  })
+}
+
+test "a picture that can't be saved gives exit code 1, and the reason" with scenarios {
+  with_tool(() => {
+    failed = run_command("Bakery -o missing/duck.svg")
+    expect failed.exit_code == 1 and failed.stdout == "" and failed.stderr.contains("folder")
   })
 }
 
@@ -203,36 +215,33 @@ test "no other character in Unicode is dropped" {
   expect characters.filter(one => pasted.cleaned("{one}") != "{one}") == invisibles
 }
 
-// These digests are from before there were any choices. The seeds have every motto and palette.
-table Known | command: Str                              | digest: Str {
-  bakery    | "Bakery"                                  | "9391edad78e92704"
-  short     | "Bo --seed 2"                             | "0d95243faa895ef6"
-  sign      | "'Fish & Chips' --seed 3 --sign"          | "12ea18bdf8df67ef"
-  frame     | "'Café Müller & Søn' --seed 4 --at 61s"   | "64704ce87dcd1e46"
-  spaced    | "' Stratford-upon-Avon  Boats ' --seed 6" | "fd06e9edd3a43ad5"
-  marked    | "'Padaria 1º de Maio' --seed 21"          | "4bbd9862a7db6bb4"
-  thin      | "I --seed 23"                             | "82bae3f76f174ae2"
-}
+// Each command has the start of its picture's SHA-256 digest. Those with no choices have every
+// stock motto and palette among their seeds, and those with a `|` depend on the rehearsal.
+const recorded = [
+  ("Bakery", "9391edad78e92704"),
+  ("Bo --seed 2", "0d95243faa895ef6"),
+  ("'Fish & Chips' --seed 3 --sign", "12ea18bdf8df67ef"),
+  ("'Café Müller & Søn' --seed 4 --at 61s", "64704ce87dcd1e46"),
+  ("' Stratford-upon-Avon  Boats ' --seed 6", "fd06e9edd3a43ad5"),
+  ("'Padaria 1º de Maio' --seed 21", "4bbd9862a7db6bb4"),
+  ("I --seed 23", "82bae3f76f174ae2"),
+  ("--at 200s -- '-18° Ice Bar'", "7e42ec487f30ee69"),
+  ("'Frozen|(-18°C) Foods' --seed 7 --sign", "1c9d217325c6fbe3"),
+  (`'Ice Bar|"-18°" Berlin'`, "14b1ccfb08c60355"),
+  (
+    "'Meyer|Damen-/Herrenmode' --seed 7 --motto 'Seit 1921, täglich' --lettering plain",
+    "a74401c0b3cd3d03",
+  ),
+  (
+    "'Tea Books/Maps/Cards/Prints/Gifts/Pens Est. 1987' --ink 004225 --sign --motto 'Browsers welcome, ducks too, within reason'",
+    "4a4a9f7c554cac29",
+  ),
+]
 
-test "a command with no choices makes the picture that it always has" with scenarios {
+test "a command makes the picture that's on record" with scenarios {
   with_tool(() => {
-    for known in Known.all {
-      picture = run_command(known.command).stdout
-      expect codec.hex(sha256.sha256(picture)[..8]) == known.digest
-    }
-  })
-}
-
-// These digests are from when lines broke after every dash, and the shops needed their `|`.
-test "a name with its own breaks keeps its picture, wherever it would break without them"
-    with scenarios {
-  with_tool(() => {
-    for (name, options, digest) in [
-      ("Frozen|(-18°C) Foods", "--seed 7 --sign", "1c9d217325c6fbe3"),
-      ("Ice Bar|\"-18°\" Berlin", "", "14b1ccfb08c60355"),
-    ] {
-      expect codec.hex(sha256.sha256(run_on(name, options).stdout)[..8]) == digest
-    }
+    (command, digest) = each(recorded)
+    expect codec.hex(sha256.sha256(run_command(command).stdout)[..8]) == digest
   })
 }
 
@@ -266,7 +275,7 @@ test "an unknown color or style is refused with the known ones" with scenarios {
       ("--lettering bold", "plain, serif, italic, serif-italic"),
     )
 
-    refused = run_command("Bo {option} -o duck.svg")
+    refused = run_command("{each("Bo", "Bakery")} {option} -o duck.svg")
     expect refused.exit_code == 2 and refused.stdout == "" and read_file("duck.svg") is none
     expect refused.stderr.contains(known)
   })
@@ -370,6 +379,12 @@ test "a bad name is reported before a bad motto" with scenarios {
     for text in ["™", "", "W".repeat(60)] {
       expect with_motto(name, text, "--lettering serif") == expected
     }
+  })
+}
+
+test "a bad name is reported before both a bad motto and a light ink" with scenarios {
+  with_tool(() => {
+    expect with_motto("Ŋ Bar", "Fresh™", "--ink ffffff") == cant_carve("Ŋ", "U+014A")
   })
 }
 
@@ -522,6 +537,7 @@ test "an ink that isn't six hex digits is refused, and nothing is saved" with sc
       expect run_on("Bakery", "--ink={shlex.quote(typed)}") == expected
     }
 
+    expect run_command("Bakery --ink") == expected
     expect run_command("Bakery -o duck.svg --ink") == expected
     expect run_command("Bakery --ink -o duck.svg") == expected
     expect read_file("duck.svg") is none
