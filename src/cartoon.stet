@@ -7,18 +7,18 @@ import ./svg
 import ./workshop
 
 fn draw(name: Str, story: Story, reel: Reel) -> Text {
-  palette = story.design.palette
-  inks = sign.layers(story.block, palette)
+  colors = story.design.colors
+  inks = sign.layers(story.block, colors)
   layers = [
-    workshop.wall(palette),
-    story.printmaker.draw_body(reel, palette.deep),
-    workshop.furniture(palette),
-    lino.draw(reel, story.block, story.coats, palette, story.renewed_at),
-    svg.group("id='flattened'", story.duck.draw_flattened(reel, palette)),
-    story.sheet.draw(reel, inks, svg.group("id='guest'", story.guest.draw(reel, palette))),
+    workshop.wall(colors),
+    story.printmaker.draw_body(reel, colors.deep),
+    workshop.furniture(colors),
+    lino.draw(reel, story.block, story.coats, colors, story.renewed_at),
+    svg.group("id='flattened'", story.duck.draw_flattened(reel, colors)),
+    story.sheet.draw(reel, inks, svg.group("id='guest'", story.guest.draw(reel, colors))),
     svg.group("id='lump'", story.duck.draw_lump(reel)),
-    story.printmaker.draw_arm(reel, palette),
-    svg.group("id='duck'", story.duck.draw(reel, palette)),
+    story.printmaker.draw_arm(reel, colors),
+    svg.group("id='duck'", story.duck.draw(reel, colors)),
     svg.group("id='scraps'", story.scraps.map(scrap => scrap.draw(reel)).join("")),
     svg.group("id='balloons'", story.balloons.map(balloon => balloon.draw(reel)).join("")),
   ]

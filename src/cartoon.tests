@@ -1,13 +1,14 @@
 // These read the finished SVG, since that's what a viewer gets.
-import ./design { Choices, Scheme }
+import ./block
+import ./design { Choices }
 import ./font { Typeface }
 import ./geometry { Rect }
 import ./mottos { Phrase }
 import ./painter { Grid, Picture, Pixel }
+import ./palette { Palette }
 import ./player { Animation, Element, Value, just_after, just_before }
 import ./sheet
 import ./shops { Shop }
-import ./block
 
 // The value of an attribute in the first element that has it.
 fn attribute(source: Str, name: Str) -> Str {
@@ -166,11 +167,11 @@ fn wrong_points(pixels: [Pixel], expected: [Pixel], grid: Grid) -> List<geometry
 }
 
 fn expect_stacked_impressions(name: Str, staged: Story) {
-  palette = staged.design.palette
+  colors = staged.design.colors
   cartoon = Picture.of(moving(name, staged))
 
   var stack = List.filled(over_sheet.size(), Pixel.of(sign.paper))
-  for round, ink in [palette.yellow, palette.orange, palette.deep, palette.dark] {
+  for round, ink in [colors.yellow, colors.orange, colors.deep, colors.dark] {
     // Until it's taken off its hook for this ink, the sheet has only the ones before.
     time = staged.block.impressions[round].time
     expect wrong_points(hanging_sheet(cartoon, time - 600), stack, over_sheet) == []
@@ -188,7 +189,7 @@ fn expect_stacked_impressions(name: Str, staged: Story) {
 
   expect wrong_points(hanging_sheet(cartoon, staged.poster), stack, over_sheet) == []
 
-  alone = Picture.of(sign.picture(name, staged.block, palette))
+  alone = Picture.of(sign.picture(name, staged.block, colors))
   painting = alone.paint(alone.root.children, over_sheet, 0)
   expect wrong_points(painting.pixels, stack, over_sheet) == [] and painting.left_out == []
   expect alone.root.get("viewBox") == "-386 -26 772 622"
@@ -342,7 +343,7 @@ test "nothing shows at the change of block, or at the join" (shop: Shop, seed: u
 
 test "whatever is chosen, the sign is the block's impressions, and the duck has lino under it" (
   phrase: Phrase,
-  palette: Scheme,
+  palette: Palette,
   typeface: Typeface,
   seed: u64,
 ) {

@@ -1,3 +1,5 @@
+import ./palette
+
 fn cast_for(seed: Int) -> Cast {
   var rng = random.new(seed)
   cast(edit rng)
@@ -11,7 +13,7 @@ test "seeds seldom share a running order, and between them use every gag" {
 
 test "no two gags share a spot, and a splat comes straight after the roller" (seed: Int) {
   Cast { acts, fates } = cast_for(seed)
-  expect fates.size == design.rounds
+  expect fates.size == palette.rounds
   for at, act in acts {
     expect acts.count(other => other.spot == act.spot) == 1
     if act.gag is :splat {

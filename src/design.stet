@@ -7,34 +7,14 @@ import math { tau }
 import random { Rng }
 import ./block { face }
 import ./breaks { Rules }
+import ./chance { between, pick }
 import ./font { Style, Typeface }
 import ./geometry { Point, Rect, curve, mix, point, polar }
 import ./hex_color { HexColor }
 import ./lettering { Lettering, Unreadable }
 import ./motto
+import ./palette { Colors, Palette }
 import ./shape { Placement, Shape, polygon, rectangle, sliver, stroke, union }
-
-pub const rounds = 4
-
-// The colors of one picture: the four inks in the order that they're printed, and the wall.
-pub data Palette { yellow: Text, orange: Text, deep: Text, dark: Text, wall: Text }
-
-// The palettes that a seed or a shop can pick. Each is named for its third ink.
-pub table Scheme | yellow: Str | orange: Str | deep: Str | dark: Str | wall: Str {
-  teal           | "#f9cd3d"   | "#f28a30"   | "#1f8a8a" | "#1b2a41" | "#c9d8cb"
-  red            | "#fbd044"   | "#f6953a"   | "#cf3a2c" | "#35192b" | "#b9cdd0"
-  green          | "#f4cf45"   | "#ee8f38"   | "#3f8347" | "#1c2e27" | "#e3c9bb"
-  blue           | "#ffd042"   | "#f5853f"   | "#2f6db5" | "#171f3d" | "#dfd3b4"
-  plum           | "#fad34e"   | "#f7913f"   | "#b83a76" | "#2a1838" | "#c3d3c0"
-}
-
-pub fn Scheme.palette(self) -> Palette {
-  Palette { yellow: @yellow, orange: @orange, deep: @deep, dark: @dark, wall: @wall }
-}
-
-pub fn Palette.ink(self, round: Int) -> Str {
-  [@yellow[..], @orange[..], @deep[..], @dark[..]][round]
-}
 
 const stock_mottos: List<Text> = [
   "open, mostly",
@@ -62,7 +42,7 @@ pub const pond_spots = [point(-262, 545), point(262, 545)]
 
 // What a shop has chosen for its sign. The rest is left to the seed.
 pub data Choices {
-  palette: Scheme? = none,
+  palette: Palette? = none,
   ink: HexColor? = none,  // in place of the palette's dark ink
   typeface: Typeface? = none,
   motto: Text? = none,
@@ -71,11 +51,8 @@ pub data Choices {
 // The name is too long in the chosen lettering. This is the first that it does fit in.
 pub data FitsInstead { typeface: Typeface }
 
-// The name would be hard to read in the chosen ink.
-pub data TooLight {}
-
 pub data Design {
-  palette: Palette,
+  colors: Colors,
   name: Lettering,
   perch: Point,           // the top of the comma
   has_small_motto: Bool,  // if so, it takes finer carving to keep its accents apart
@@ -88,10 +65,6 @@ pub data Design {
   shade: Shape,           // round 3
   pond: Shape,            // round 3
 }
-
-pub fn between(edit rng: Rng, low: F64, high: F64) -> F64 { mix(low, high, rng.float()) }
-
-pub fn pick<T: Copy>(edit rng: Rng, choices: [T]) -> T { choices[rng.below(choices.size)] }
 
 // The part of the block that's below a line from its left edge to its right.
 fn below(line: [Point]) -> Shape {
@@ -184,20 +157,6 @@ fn set_name(name: Str, seeds_style: Style, chosen: Typeface?, rules: Rules) -> L
   fail Unreadable.too_long
 }
 
-// An ink of this luminance is darker than every third ink, and has the contrast of 4.5 that WCAG
-// asks for against the paper and the yellow.
-const lightest_ink = 0.1
-
-// A chosen ink is used as it is, or else refused.
-fn mix_palette(scheme: Scheme, chosen: HexColor?) -> Palette {
-  // Only the ink's own lightness decides, so one that works with any palette works with them all.
-  claim fails == (chosen is some(color) and color.luminance() > 0.1)
-
-  ink = chosen else return scheme.palette()
-  if ink.luminance() > lightest_ink { fail TooLight {} }
-  Palette { ..scheme.palette(), dark: ink.code }
-}
-
 // The seed makes its own pick even where there's a choice, so that its later picks stay the same.
 pub fn design(
   name: Str,
@@ -205,7 +164,7 @@ pub fn design(
   choices: Choices = Choices {},
   rules: Rules = :careful,
 ) -> Design {
-  seeds_scheme = pick(edit rng, Scheme.all)
+  seeds_palette = pick(edit rng, Palette.all)
   style = Style { has_serifs: rng.chance(0.6), slant: pick(edit rng, [0.0, 0.0, font.italic]) }
   backward =
     set_name(name, style, choices.typeface, rules).placed(Placement { scale: point(-1, 1) })
@@ -229,7 +188,7 @@ pub fn design(
   // shade goes right up to the letters, since a small one's outline is too thin to be cut all
   // around.
   Design {
-    palette: mix_palette(choices.palette else seeds_scheme, choices.ink),
+    colors: (choices.palette else seeds_palette).with_ink(choices.ink),
     name: backward,
     perch: comma_at - point(0, 11),
     has_small_motto: set.words.size < motto.largest_capital,

@@ -1,8 +1,8 @@
 // The duck: how it's jointed, its basic moves, and how it's drawn. It's drawn facing right, with
 // the origin between its feet.
-import ./design { Palette }
 import ./figures
 import ./geometry { Point, point }
+import ./palette { Colors }
 import ./reel { Reel }
 import ./sign
 import ./svg { group, number, outline_data, pair }
@@ -134,14 +134,14 @@ fn Duck.draw_leg(self, reel: Reel, x: F64, swing: F64) -> Text {
   group("transform='translate({number(x)} -28)'", turned.around(leg))
 }
 
-fn Duck.colored(self, reel: Reel, palette: Palette, figure: Str) -> Text {
+fn Duck.colored(self, reel: Reel, colors: Colors, figure: Str) -> Text {
   color =
-    reel.stepped("color", @ink, ink => if ink is some(round) { palette.ink(round) } else { white })
+    reel.stepped("color", @ink, ink => if ink is some(round) { colors.ink(round) } else { white })
   color.around(group("fill='currentColor' {outlined}", figure))
 }
 
 // This goes under the sheet and the roller.
-pub fn Duck.draw_flattened(self, reel: Reel, palette: Palette) -> Text {
+pub fn Duck.draw_flattened(self, reel: Reel, colors: Colors) -> Text {
   figure = """
     <path d='{outline_data(trace.outline(figures.splat()))}' stroke-width='3'/>
     <path d='M20-105Q34-106 47-110Q54-102 44-98L26-95 44-91Q48-83 38-83L19-88Z' fill='{bill}' stroke-width='2.6'/>
@@ -149,7 +149,7 @@ pub fn Duck.draw_flattened(self, reel: Reel, palette: Palette) -> Text {
     <path d='M-9-106h0M15-101h0' stroke-width='6'/>
     """
 
-  placed = reel.moved(@ground, @colored(reel, palette, figure))
+  placed = reel.moved(@ground, @colored(reel, colors, figure))
   reel.shown_if(@stance, stance => stance is :flattened, placed)
 }
 
@@ -167,7 +167,7 @@ pub fn Duck.draw_lump(self, reel: Reel) -> Text {
   reel.shown_if(@stance, stance => stance is :under_paper, placed)
 }
 
-pub fn Duck.draw(self, reel: Reel, palette: Palette) -> Text {
+pub fn Duck.draw(self, reel: Reel, colors: Colors) -> Text {
   neck = reel.smooth("d", @head.keys(), time => "M18-52L{pair(neck_top + @head.at(time))}")
   head = reel.transform("translate", @head.keys(), time => pair(neck_top + @head.at(time)))
 
@@ -180,7 +180,7 @@ pub fn Duck.draw(self, reel: Reel, palette: Palette) -> Text {
     {head.around(@draw_head(reel))}{@draw_wing(reel, 0.66)}
     """
 
-  squashed = reel.scaled(@width, @height, @colored(reel, palette, figure))
+  squashed = reel.scaled(@width, @height, @colored(reel, colors, figure))
   posed = reel.scaled(@facing, Track(1), reel.turned(@tilt, point(0, 0), squashed))
   lifted =
     reel.transform("translate", @lift.keys, time => "0 {number(-@lift.at(time))}").around(posed)

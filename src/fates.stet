@@ -5,7 +5,7 @@ part of story
 fn Story.spatter(edit self, time: Int, round: Int) {
   from = @duck.ground.at(time) - point(0, 45)
   for x in [-95.0, -60.0, -25.0, 35.0, 70.0, 100.0] {
-    var drop = Flying(:drop(@design.palette.ink(round)), from, time)
+    var drop = Flying(:drop(@design.colors.ink(round)), from, time)
     drop.toss(time, 480, between(edit @rng, 30, 90), from + point(x, 45))
     drop.vanish(time + 480)
     @scraps.push(drop)
@@ -101,7 +101,7 @@ fn Story.fall_in_tin(edit self, rolled_at: Int) {
 
 // Where the duck comes down after a roller has been by. In the end there's only the comma.
 fn Story.landing(edit self) -> Point {
-  if @coats.size == design.rounds { return @design.perch }
+  if @coats.size == palette.rounds { return @design.perch }
   @footing(point(between(edit @rng, -120, 160), between(edit @rng, 280, 460)))
 }
 
@@ -125,7 +125,7 @@ fn Story.chase_lump(edit self) {
   @duck.stance.set(@now, :under_paper)
 
   home = @duck.spot()
-  side = design.pick(edit @rng, [-1.0, 1.0])
+  side = pick(edit @rng, [-1.0, 1.0])
   for next in [point(side * 240, 220), point(side * -200, 190), point(side * -240, 500), home] {
     target = @duck.spot() - point(0, 55)
     @reach(190, target + point(30, -110))

@@ -14,7 +14,7 @@ fn Story.teeter(edit self, start: Int, duration: Int) {
 fn Story.drain_pond(edit self) {
   center = @design.perch + point(0, 22)
   island = disc(center, 92)
-  first = design.pick(edit @rng, [-1.0, 1.0])
+  first = pick(edit @rng, [-1.0, 1.0])
   for side in [first, -first] {
     half = Rect.around([point(center.x - side * 2, 400), point(side * face.right, face.bottom)])
     @go(@footing(point(side * 270, 500)))

@@ -69,7 +69,7 @@ fn Story.sidelines(edit self, stroke: Stroke) -> Point {
 fn Story.gloat(edit self) {
   tip = @printmaker.tip(@now)
   @duck.turn_to(@now, tip.x)
-  @duck.face.set(@now, design.pick(edit @rng, [Face.smug, :happy]))
+  @duck.face.set(@now, pick(edit @rng, [Face.smug, :happy]))
   @duck.tilt.shake(@now + 60, 360, 90, [-7, 4])
   @fume()
   @reach(240, tip + point(120, -90), :slowing)
@@ -246,7 +246,7 @@ fn Story.run_in_circles(edit self, spot: Point) {
 fn Story.talk_back(edit self, spot: Point) {
   side = if spot.x < 0 { 1.0 } else { -1.0 }
   mouth = spot + point(side * 66, -12)
-  word = design.pick(edit @rng, ["quack", "nope!", "ha ha", "wak!"])
+  word = pick(edit @rng, ["quack", "nope!", "ha ha", "wak!"])
   (words, bubble) = effects.speech(word, 25, point(side * 66, -52))
 
   @stalk(@footing(mouth + point(side * 70, 84)), point(side * 30, -170))

@@ -2,9 +2,11 @@
 // added, until the sign lands on top of it as a fresh block.
 import random
 import ./block { Block, Cut, face }
-import ./design { Design, Palette, between }
+import ./chance { between }
+import ./design { Design }
 import ./figures
 import ./geometry { Point, Rect, point }
+import ./palette { Colors }
 import ./reel { Reel }
 import ./sign
 import ./svg { group, number, pair, rect }
@@ -83,23 +85,23 @@ pub proof fn a_cut_stays_until_the_block_is_renewed(
 // As the sheet is pressed, the block's mask and that ink's mask have the same cuts.
 pub proof fn the_sign_has_the_cuts_that_we_saw(
   block: Block,
-  palette: Palette,
+  colors: Colors,
   renewed_at: Int,
   round: Size,
   number: Size,
 ) {
   require round < block.impressions.size and number < block.cuts.size
   require 0 <= block.impressions[round].time < renewed_at
-  claim if sign.layers(block, palette) returns layers {
+  claim if sign.layers(block, colors) returns layers {
     layers[round].cuts.has(number)
       == when_masked(block.cuts[number], renewed_at).at(block.impressions[round].time)
   }
 }
 
-pub fn draw(reel: Reel, block: Block, coats: [Coat], palette: Palette, renewed_at: Int) -> Text {
+pub fn draw(reel: Reel, block: Block, coats: [Coat], colors: Colors, renewed_at: Int) -> Text {
   var surface = "<use href='#fresh'/>"
   for round, coat in coats {
-    ink = "width='800' height='{number(face.height())}' fill='{palette.ink(round)}'"
+    ink = "width='800' height='{number(face.height())}' fill='{colors.ink(round)}'"
     surface += reel.faded(coat.wetness, reel.tracked("x", coat.edge).element("rect", ink))
   }
 

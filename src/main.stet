@@ -4,11 +4,12 @@ import cli
 import io
 import system
 import ./cartoon
-import ./design { Choices, FitsInstead, Scheme, TooLight }
+import ./design { Choices, FitsInstead }
 import ./font { NoGlyph, Typeface }
 import ./hex_color { HexColor }
 import ./lettering { Unreadable }
 import ./motto { BadMotto }
+import ./palette { Palette, TooLight }
 import ./pasted
 import ./sign
 import ./story
@@ -20,7 +21,7 @@ data Options {
   name: Text,            // the shop's name, in which each | starts a new line
   seed: u64 = 1,         // which chase to stage
   motto: Text?,          // the words under the name
-  palette: Scheme?,      // the color of the pond
+  palette: Palette?,     // the color of the pond
   ink: HexColor?,        // a dark color for the name, as six hex digits, with or without a #
   lettering: Typeface?,  // the style of the name
   out: cli.File?,        // save the SVG here instead of printing it
@@ -50,7 +51,7 @@ fn draw(options: Options) -> Text {
   staged = story.stage(name, options.seed, choices)
   title = lettering.unbroken(name)
   if options.sign {
-    return sign.picture(title, staged.block, staged.design.palette)
+    return sign.picture(title, staged.block, staged.design.colors)
   }
 
   if options.at is some(time) { return cartoon.still(title, staged, time.ms()) }

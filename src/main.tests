@@ -145,7 +145,7 @@ test "--sign draws the sign of the chase with that name and seed" with scenarios
     staged = story.stage("Bo", 4)
     expect run_command("Bo --seed 4").stdout == cartoon.moving("Bo", staged)
     expect run_command("Bo --seed 4 --sign").stdout
-      == sign.picture("Bo", staged.block, staged.design.palette)
+      == sign.picture("Bo", staged.block, staged.design.colors)
   })
 }
 
@@ -256,11 +256,12 @@ test "--palette gives the seed's picture in other inks, and changes nothing else
       ("blue", "#2f6db5"),
       ("plum", "#b83a76"),
     ] {
-      scheme = Scheme.all.first_where(one => one.deep == third_ink) else panic("it's an ink")
-      (blue, palette) = (Scheme.blue.palette(), scheme.palette())
-      var expected = seeds_own.replace(blue.wall, palette.wall)
+      palette =
+        Palette.all.first_where(one => one.colors.deep == third_ink) else panic("it's an ink")
+      (blue, chosen) = (Palette.blue.colors, palette.colors)
+      var expected = seeds_own.replace(blue.wall, chosen.wall)
       for round in 0..4 {
-        expected = expected.replace(blue.ink(round), palette.ink(round))
+        expected = expected.replace(blue.ink(round), chosen.ink(round))
       }
 
       expect run_command("Bakery {view} --palette {color}").stdout == expected
@@ -398,7 +399,7 @@ test "the choices work together, in the cartoon, the sign and a frame" with scen
     expect with_motto(name, text, "{options} --at 30s").stdout
       == cartoon.still(title, staged, 30_000)
     expect with_motto(name, text, "{options} --sign").stdout
-      == sign.picture(title, staged.block, Scheme.plum.palette())
+      == sign.picture(title, staged.block, Palette.plum.colors)
   })
 }
 
@@ -409,11 +410,8 @@ test "an undertaker gets two lines of upright serifs, a green pond and an orname
     expect with_motto(name, "Est. 1887", options) == CommandResult {}
 
     staged = story.stage(name, 5, Choices { palette: :green, typeface: :serif, motto: "Est. 1887" })
-    expect read_file("whitaker.svg") == sign.picture(
-      "J. H. Whitaker & Sons Funeral Directors",
-      staged.block,
-      Scheme.green.palette(),
-    )
+    expect read_file("whitaker.svg")
+      == sign.picture("J. H. Whitaker & Sons Funeral Directors", staged.block, Palette.green.colors)
     expect staged.design.name.lines.size == 2 and staged.design.perch.x == 0
   })
 }
@@ -424,8 +422,7 @@ test "a pub gets its own lines and motto" with scenarios {
     expect with_motto("The|Red Lion", text, "--seed 8 --sign -o lion.svg") == CommandResult {}
 
     staged = story.stage("The|Red Lion", 8, Choices { motto: text })
-    expect read_file("lion.svg")
-      == sign.picture("The Red Lion", staged.block, staged.design.palette)
+    expect read_file("lion.svg") == sign.picture("The Red Lion", staged.block, staged.design.colors)
   })
 }
 
@@ -467,9 +464,9 @@ test "the ink that I'd have got anyway gives the same bytes" with scenarios {
   with_tool(() => {
     expect run_on("Bakery", "--ink '#171F3D' -o same.svg") == CommandResult {}
     expect read_file("same.svg") == run_on("Bakery").stdout
-    for scheme in Scheme.all {
-      options = "--palette {scheme.name} --sign"
-      expect run_on("Bo", "{options} --ink '{scheme.dark}'") == run_on("Bo", options)
+    for palette in Palette.all {
+      options = "--palette {palette.name} --sign"
+      expect run_on("Bo", "{options} --ink '{palette.colors.dark}'") == run_on("Bo", options)
     }
   })
 }
@@ -501,10 +498,11 @@ test "an ink replaces the fourth ink everywhere, and changes nothing else" (
     (name, options) =
       (if is_broken { "B|o" } else { "Bo" }, "--seed {seed} {view.option} {others.options}")
     own = run_on(name, options).stdout
-    [scheme] = Scheme.all.filter(one => own.contains(one.dark)) else panic("it has one fourth ink")
+    [palette] =
+      Palette.all.filter(one => own.contains(one.colors.dark)) else panic("it has one fourth ink")
     digits = codec.hex(levels)
     expect run_on(name, "{options} --ink {digits}")
-      == CommandResult { stdout: own.replace(scheme.dark, "#{digits}") }
+      == CommandResult { stdout: own.replace(palette.colors.dark, "#{digits}") }
   })
 }
 
@@ -547,7 +545,7 @@ test "an ink that isn't six hex digits is refused, and nothing is saved" with sc
 test "an ink that would hide the name is refused, and nothing is saved" with scenarios {
   with_tool(() => {
     view = each(View.all).option
-    blue = Scheme.blue
+    blue = Palette.blue.colors
     for code in ["#ffffff", "#808080", sign.paper, blue.yellow, blue.orange, blue.deep] {
       expect run_on("Bakery", "{view} --ink '{code}' -o duck.svg")
         == refusal("--ink is too light for the name to stand out: choose a darker color")
@@ -568,11 +566,12 @@ test "burgundy, racing green and navy are dark enough, whatever the seed" with s
 
 test "the lightest gray that's taken is 595959, with any palette" with scenarios {
   with_tool(() => {
-    scheme = each(Scheme.all)
-    options = "--palette {scheme.name} --sign"
+    palette = each(Palette.all)
+    options = "--palette {palette.name} --sign"
     expect run_on("Bakery", "--ink 595959 {options} -o gray.svg") == CommandResult {}
-    expect read_file("gray.svg") == run_on("Bakery", options).stdout.replace(scheme.dark, "#595959")
-    expect run_on("Bakery", "--ink 5a5a5a --palette {scheme.name}")
+    expect read_file("gray.svg")
+      == run_on("Bakery", options).stdout.replace(palette.colors.dark, "#595959")
+    expect run_on("Bakery", "--ink 5a5a5a --palette {palette.name}")
       == refusal("--ink is too light for the name to stand out: choose a darker color")
   })
 }

@@ -1,6 +1,6 @@
 // The printmaker, who peers over the easel and works with one very long arm.
-import ./design { Palette }
 import ./geometry { Point, point }
+import ./palette { Colors }
 import ./reel { Reel }
 import ./svg { group, number, pair }
 import ./track { Cues, Motion, Track }
@@ -110,9 +110,9 @@ fn gouge() -> Text {
   )
 }
 
-fn Printmaker.roller(self, reel: Reel, palette: Palette) -> Text {
+fn Printmaker.roller(self, reel: Reel, colors: Colors) -> Text {
   yoke = "d='M-140-304H-92Q-72-304-72-284V284Q-72 304-92 304H-140V-304M-72 0H0' fill='none'"
-  ink = reel.stepped("fill", @ink, round => palette.ink(round))
+  ink = reel.stepped("fill", @ink, round => colors.ink(round))
 
   // Streaks cross it as it travels, so that it's seen to turn.
   streaks =
@@ -138,7 +138,7 @@ fn fist() -> Text {
 }
 
 // The arm and its tool, which are in front of the block.
-pub fn Printmaker.draw_arm(self, reel: Reel, palette: Palette) -> Text {
+pub fn Printmaker.draw_arm(self, reel: Reel, colors: Colors) -> Text {
   arm = reel.smooth("d", @wrist.keys(), time => {
     wrist = @wrist.at(time)
     elbow = shoulder.mix(wrist, 0.5) - (wrist - shoulder).perpendicular() * 0.12 + point(70, 0)
@@ -146,7 +146,7 @@ pub fn Printmaker.draw_arm(self, reel: Reel, palette: Palette) -> Text {
   })
 
   tools = reel.shown_if(@tool, tool => tool is :gouge, gouge())
-    + reel.shown_if(@tool, tool => tool is :roller, @roller(reel, palette))
+    + reel.shown_if(@tool, tool => tool is :roller, @roller(reel, colors))
   group(
     "id='hands'",
     """

@@ -1,8 +1,8 @@
 // The sheet of paper that becomes the sign. It hangs beside the easel, and turns over like a page
 // to lie face down on the block, which is what mirrors each impression.
-import ./design
 import ./geometry { Point, point }
 import ./lino
+import ./palette
 import ./reel { Reel }
 import ./sign { Layer, paper }
 import ./svg { number, rect }
@@ -21,7 +21,7 @@ pub data Sheet {
   bow: Track = Track(0),   // how far its leading edge lifts as it turns, in degrees
   swing: Track = Track(0),
   is_block: Cues<Bool> = Cues(false),  // whether its back has turned out to be lino
-  inks: List<Track> = List.filled(design.rounds, Track(0)),  // how much of each has come through
+  inks: List<Track> = List.filled(palette.rounds, Track(0)),  // how much of each has come through
 }
 
 pub fn Sheet.turn(

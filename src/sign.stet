@@ -1,8 +1,8 @@
 // Draws the print. It has no artwork of its own: each ink is the block's face, less the very paths
 // that are cut from the block on screen.
 import ./block { Block, face }
-import ./design { Palette }
 import ./geometry { Point, point }
+import ./palette { Colors }
 import ./svg { group, rect }
 
 pub const paper = "#fdf6e3"
@@ -27,9 +27,9 @@ pub spec fn Layer.inks(self, block: Block, on_sign: Point) -> Bool {
     and not any number, cut in block.cuts { @cuts.has(number) and cut.outline.covers(at) }
 }
 
-fn layer_of(block: Block, palette: Palette, round: Size) -> Layer {
+fn layer_of(block: Block, colors: Colors, round: Size) -> Layer {
   require round < block.impressions.size
-  claim result.round == round and result.color == palette.ink(round)
+  claim result.round == round and result.color == colors.ink(round)
   claim every number: Size {
     result.cuts.has(number) == (number < block.impressions[round].cut_count)
   }
@@ -37,13 +37,13 @@ fn layer_of(block: Block, palette: Palette, round: Size) -> Layer {
   claim every on_sign: Point { result.inks(block, on_sign) == block.prints(round, on_sign) }
 
   cuts: List<Size> = List.filled_by(block.impressions[round].cut_count, number => number)
-  Layer { round, color: palette.ink(round), cuts }
+  Layer { round, color: colors.ink(round), cuts }
 }
 
 // The layers, from the bottom up.
-pub fn layers(block: Block, palette: Palette) -> List<Layer> {
+pub fn layers(block: Block, colors: Colors) -> List<Layer> {
   claim result.size == block.impressions.size
-  claim every round, layer in result { layer.round == round and layer.color == palette.ink(round) }
+  claim every round, layer in result { layer.round == round and layer.color == colors.ink(round) }
 
   // Each inks just the mirror image of the lino that was left when its impression was pressed.
   claim every round, impression in block.impressions {
@@ -53,7 +53,7 @@ pub fn layers(block: Block, palette: Palette) -> List<Layer> {
     }
   }
 
-  List.filled_by(block.impressions.size, round => layer_of(block, palette, round))
+  List.filled_by(block.impressions.size, round => layer_of(block, colors, round))
 }
 
 fn Layer.mask(self) -> Text {
@@ -91,8 +91,8 @@ pub fn definitions(block: Block, inks: [Layer]) -> Text {
 }
 
 // The finished sign, as a picture by itself.
-pub fn picture(name: Str, block: Block, palette: Palette) -> Text {
-  inks = layers(block, palette)
+pub fn picture(name: Str, block: Block, colors: Colors) -> Text {
+  inks = layers(block, colors)
   printed = rect(sheet, "fill='{paper}'") + inks.map(ink => ink.draw()).join("")
   svg.document(name, sheet, "<defs>{definitions(block, inks)}</defs>{printed}")
 }

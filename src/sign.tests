@@ -68,7 +68,7 @@ fn scan_of(staged: story.Story, set: Lettering, ink: Str) -> Scan {
     rows: (area.height() * dots_per_unit).to_int_clamped(1, 2000),
   }
 
-  printed = Picture.of(picture("", staged.block, staged.design.palette))
+  printed = Picture.of(picture("", staged.block, staged.design.colors))
   Scan { grid, pixels: printed.paint(printed.root.children, grid, 0).pixels, ink: Pixel.of(ink) }
 }
 
@@ -76,7 +76,7 @@ fn scan_of(staged: story.Story, set: Lettering, ink: Str) -> Scan {
 fn expect_to_read(name: Str, seed: u64, choices: Choices = Choices {}) {
   staged = story.stage(name, seed, choices)
   set = staged.design.name.placed(Placement { scale: point(-1, 1) })
-  scan = scan_of(staged, set, staged.design.palette.dark)
+  scan = scan_of(staged, set, staged.design.colors.dark)
 
   typed = unicode.upper(name.replace(" ", "").replace("|", "")).chars.map(one => pictured(one))
   glyphs = set.glyphs()

@@ -6,7 +6,8 @@ import random { Rng }
 import ./block { Block, Cut, face }
 import ./breaks { Rules }
 import ./casting { Act, Cast }
-import ./design { Choices, Design, between }
+import ./chance { between, pick }
+import ./design { Choices, Design }
 import ./duck { Duck, Face, Stance }
 import ./effects { Balloon, Camera, Flying }
 import ./figures
@@ -14,6 +15,7 @@ import ./font { Glyph }
 import ./geometry { Outline, Point, Rect, point, polar }
 import ./lettering { Unreadable }
 import ./lino { Coat }
+import ./palette
 import ./printmaker { Printmaker, Tool }
 import ./shape { Shape, disc, oval, rectangle, sliver, union }
 import ./sheet { Sheet }
@@ -67,7 +69,7 @@ fn rehearse(name: Str, seed: u64, plan: Design) -> List<Rng> {
   ] {
     var rng = random.new(seed)
     own = design.design(text, edit rng, Choices {}, rules) catch Unreadable(:too_long) { continue }
-    if (Design { ..own, palette: plan.palette }) == plan { return [] }
+    if (Design { ..own, colors: plan.colors }) == plan { return [] }
     return perform(own, rng, []).luck
   }
 

@@ -1,7 +1,7 @@
 // The room. It shares the block's coordinates, with the block on an easel and the print beside it.
 import ./block { face }
-import ./design { Palette }
 import ./geometry { Point, Rect, point }
+import ./palette { Colors }
 import ./svg { group, number, rect }
 
 pub const view = Rect { left: -440, top: -280, right: 1240, bottom: 665 }
@@ -12,10 +12,10 @@ pub const hook = point(815, -176)
 pub const line_color = "#2b2230"
 pub const outlined = "stroke='{line_color}' stroke-width='3.5'"
 
-pub fn wall(palette: Palette) -> Text {
+pub fn wall(colors: Colors) -> Text {
   stripes = "M{number(view.left)} 190H{number(view.right)}"
   """
-    {rect(view.grown(40), "fill='{palette.wall}'")}
+    {rect(view.grown(40), "fill='{colors.wall}'")}
     <path d='{stripes}' stroke='#fff' opacity='.2' stroke-width='1000' stroke-dasharray='34 22 5 22' stroke-linecap='butt'/>
     <path d='M{svg.pair(hook)}v-30m-8 0h16' stroke='#8a6a2a' stroke-width='9'/>
 
@@ -37,9 +37,9 @@ fn ink_tin(top: Point, color: Str) -> Text {
   )
 }
 
-pub fn furniture(palette: Palette) -> Text {
+pub fn furniture(colors: Colors) -> Text {
   bench = Rect { ..view.grown(40), top: bench_y }
-  tins = List.filled_by(design.rounds, round => ink_tin(tin(round), palette.ink(round)))
+  tins = List.filled_by(palette.rounds, round => ink_tin(tin(round), colors.ink(round)))
   """
     {rect(bench, "fill='#b97f4b' {outlined}")}
     <path d='M-430 640h260m90 14h330m160-22h150m380 22h280m-130-30h110' stroke='#96603a' stroke-width='3'/>
