@@ -54,16 +54,17 @@ pub data FitsInstead { typeface: Typeface }
 pub data Design {
   colors: Colors,
   name: Lettering,
-  perch: Point,           // the top of the comma
-  has_small_motto: Bool,  // if so, it takes finer carving to keep its accents apart
-  keyline: Shape,         // round 0
-  name_outline: Shape,    // round 0
-  motto: Shape,           // round 0
-  field: Shape,           // round 1
-  sky: Shape,             // round 2
-  reflection: Shape,      // round 2
-  shade: Shape,           // round 3
-  pond: Shape,            // round 3
+  perch: Point,         // the top of the comma
+  motto_spacing: F64,   // how finely the motto is traced
+  keyline: Shape,       // round 0
+  name_outline: Shape,  // round 0
+  motto: Shape,         // round 0, with the outline of the big comma
+  waves: Shape,         // round 0
+  field: Shape,         // round 1
+  sky: Shape,           // round 2
+  reflection: Shape,    // round 2
+  shade: Shape,         // round 3
+  pond: Shape,          // round 3
 }
 
 // The part of the block that's below a line from its left edge to its right.
@@ -179,9 +180,9 @@ pub fn design(
   comma_at = block.mirror(set.comma_at)
   big_comma = motto.comma().mirrored().moved(comma_at)
 
-  waves = across(120, part => waterline_y - 11 * (1 - (part * 5 * tau).sin().abs()))
+  waterline = across(120, part => waterline_y - 11 * (1 - (part * 5 * tau).sin().abs()))
   inside = rectangle(picture)
-  land = inside.minus(below(waves))
+  land = inside.minus(below(waterline))
   field = below(skyline_points(pick(edit rng, Skyline.all))).minus(rays(edit rng).minus(clearance))
 
   // Each shape reaches a little way into what's been cut before it, so as to leave no hairline. The
@@ -191,18 +192,15 @@ pub fn design(
     colors: (choices.palette else seeds_palette).with_ink(choices.ink),
     name: backward,
     perch: comma_at - point(0, 11),
-    has_small_motto: set.words.size < motto.largest_capital,
+    motto_spacing: set.spacing(),
     keyline: inside.grown(3).minus(inside.grown(-1)),
     name_outline: outlined.minus(letters),
-    motto: union([
-      words.shape(),
-      big_comma.grown(motto.comma_outline).minus(big_comma),
-      stroke(waves, _ => 2.2).within(inside),
-    ]),
+    motto: words.shape().plus(big_comma.grown(motto.comma_outline).minus(big_comma)),
+    waves: stroke(waterline, _ => 2.2).within(inside),
     field: field.plus(breezes(edit rng)).within(land).minus(shaded),
     sky: land.minus(shaded).plus(gleams(backward)),
     reflection: ripples(edit rng, words).minus(big_comma.grown(12)),
     shade: shaded.grown(1.5).minus(letters),
-    pond: inside.within(below(waves)).minus(big_comma.grown(1.5)),
+    pond: inside.within(below(waterline)).minus(big_comma.grown(1.5)),
   }
 }

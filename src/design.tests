@@ -70,7 +70,7 @@ test "a motto changes only the pond, and takes ripples away without moving the o
   expect Design {
     ..chosen,
     perch: own.perch,
-    has_small_motto: own.has_small_motto,
+    motto_spacing: own.motto_spacing,
     motto: own.motto,
     reflection: own.reflection,
     pond: own.pond,

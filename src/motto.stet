@@ -4,6 +4,7 @@ import ./font { Glyph, NoGlyph, Style, capital_height }
 import ./geometry { Point, Rect, bezier, curve, mix, nowhere, point }
 import ./lettering { Lettering, Sort }
 import ./shape { Placement, Shape, disc, stroke }
+import ./trace
 
 // The part of the pond that's clear of the waves, the frame and the gags' marks.
 const area = Rect { left: -171, top: 429, right: 171, bottom: 550 }
@@ -12,7 +13,7 @@ const area = Rect { left: -171, top: 429, right: 171, bottom: 550 }
 const usual_y = 483.0
 
 const smallest_capital = face.height() / 30
-pub const largest_capital = 33.0
+const largest_capital = 33.0
 
 // Two lines any larger than this would crowd the waves and the frame.
 const largest_on_two_lines = 26.0
@@ -35,6 +36,11 @@ pub type BadMotto = no_glyph(NoGlyph) | no_letters | too_long
 
 // The big comma isn't among the words. Its head is at `comma_at`.
 pub data Motto { words: Lettering, comma_at: Point }
+
+// The spacing to trace it at. A small motto takes finer carving to keep its accents apart.
+pub fn Motto.spacing(self) -> F64 {
+  if @words.size < largest_capital { trace.fine_spacing } else { trace.usual_spacing }
+}
 
 // A comma that's big enough to stand on, with its head at the origin.
 pub fn comma() -> Shape {

@@ -92,11 +92,7 @@ fn perform(plan: Design, take rng: Rng, take rehearsal: List<Rng>) -> Story {
   story.perform_gags()
   story.cut_keyline()
   story.clear(plan.name_outline, 3)
-  story.clear(
-    plan.motto,
-    2,
-    if plan.has_small_motto { trace.fine_spacing } else { trace.usual_spacing },
-  )
+  story.clear(plan.motto.plus(plan.waves), 2, plan.motto_spacing)
   story.print()
 
   story.perform_gags()
