@@ -5,7 +5,7 @@
 // it, and one marked "_" can take a serif. At one marked "*" the pen is thin, and at one marked "^"
 // it's finer still. An accent is named by its code, and is drawn about x = 0.
 import unicode
-import ./geometry { Point, Rect, bezier, nowhere, point }
+import ./geometry { Point, Rect, bezier, point }
 import ./shape { Nib, Placement, Shape, pen_stroke, union }
 
 const alphabet: [u8] = embed "alphabet.txt"
@@ -190,9 +190,7 @@ pub fn Glyph.is_dash(self) -> Bool { @is_one_of("-") }
 pub fn Glyph.is_digit(self) -> Bool { @is_one_of("0123456789") }
 
 pub fn Glyph.bounds(self) -> Rect {
-  var bounds = nowhere
-  for nib in @nibs() { bounds = bounds.joined(nib.bounds()) }
-  bounds
+  Rect.enclosing(@strokes, stroke => Rect.enclosing(stroke, nib => nib.bounds()))
 }
 
 pub fn Glyph.placed(self, placement: Placement) -> Glyph {

@@ -49,13 +49,15 @@ pub data Rect { left: F64, top: F64, right: F64, bottom: F64 }
 // The rectangle around no points, which any other contains.
 pub const nowhere = Rect { left: 1e9, top: 1e9, right: -1e9, bottom: -1e9 }
 
-pub fn Rect.around(points: [Point]) -> Rect {
-  var rect = nowhere
-  for at in points {
-    rect = rect.joined(Rect { left: at.x, top: at.y, right: at.x, bottom: at.y })
-  }
+// The smallest rectangle that contains the bounds of every item.
+pub fn Rect.enclosing<T>(items: [T], bounds_of: fn(T) -> Rect) -> Rect {
+  var bounds = nowhere
+  for item in items { bounds = bounds.joined(bounds_of(item)) }
+  bounds
+}
 
-  rect
+pub fn Rect.around(points: [Point]) -> Rect {
+  Rect.enclosing(points, at => Rect { left: at.x, top: at.y, right: at.x, bottom: at.y })
 }
 
 pub fn Rect.width(self) -> F64 { @right - @left }
@@ -98,8 +100,7 @@ pub fn Rect.overlap(self, other: Rect) -> Rect {
 pub type Outline { pub readonly rings: List<List<Point>>, pub readonly bounds: Rect }
 
 pub fn Outline.new(take rings: List<List<Point>>) -> Outline {
-  var bounds = nowhere
-  for ring in rings { bounds = bounds.joined(Rect.around(ring)) }
+  bounds = Rect.enclosing(rings, ring => Rect.around(ring))
   Outline { rings, bounds }
 }
 

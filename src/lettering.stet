@@ -2,7 +2,7 @@
 import unicode
 import ./breaks { Rules, Seam }
 import ./font { Glyph, Style, capital_height }
-import ./geometry { Rect, nowhere, point }
+import ./geometry { Rect, point }
 import ./shape { Placement, Shape, union }
 
 // Any smaller than this, and the carving closes up the letters.
@@ -33,11 +33,7 @@ pub fn Lettering.placed(self, placement: Placement) -> Lettering {
   }
 }
 
-pub fn Lettering.bounds(self) -> Rect {
-  var bounds = nowhere
-  for glyph in @glyphs() { bounds = bounds.joined(glyph.bounds()) }
-  bounds
-}
+pub fn Lettering.bounds(self) -> Rect { Rect.enclosing(@glyphs(), glyph => glyph.bounds()) }
 
 // A glyph in its place on one endless line.
 pub data Sort { glyph: Glyph, bounds: Rect, is_before_space: Bool, seam: Seam, may_end_line: Bool }
@@ -64,11 +60,7 @@ pub fn set_on_one_line(text: Str, style: Style, rules: Rules = :careful) -> List
   sorts
 }
 
-fn extent(sorts: [Sort]) -> Rect {
-  var bounds = nowhere
-  for sort in sorts { bounds = bounds.joined(sort.bounds) }
-  bounds
-}
+fn extent(sorts: [Sort]) -> Rect { Rect.enclosing(sorts, sort => sort.bounds) }
 
 // The most that a line can hold at this scale, in the font's units.
 fn line_width(area: Rect, scale: F64) -> F64 { area.width() / (scale * narrowest) }

@@ -1,7 +1,7 @@
 // Sets a motto in the pond, with the big comma that the duck ends up on. It reads as on the sign.
 import ./block { face }
 import ./font { Glyph, NoGlyph, Style, capital_height }
-import ./geometry { Point, Rect, bezier, curve, mix, nowhere, point }
+import ./geometry { Point, Rect, bezier, curve, mix, point }
 import ./lettering { Lettering, Sort }
 import ./shape { Placement, Shape, disc, stroke }
 import ./trace
@@ -54,8 +54,7 @@ const comma_bounds = comma().bounds().grown(comma_outline)
 data Row { glyphs: List<Glyph> = [], comma_at: Point? = none }
 
 fn Row.bounds(self) -> Rect {
-  var bounds = nowhere
-  for glyph in @glyphs { bounds = bounds.joined(glyph.bounds()) }
+  bounds = Rect.enclosing(@glyphs, glyph => glyph.bounds())
   at = @comma_at else return bounds
   Rect { left, top, right, bottom } = comma_bounds
   bounds.joined(Rect.around([at + point(left, top), at + point(right, bottom)]))

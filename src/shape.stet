@@ -1,5 +1,5 @@
 // Shapes that can be joined, subtracted and fattened. trace.stet turns one into an Outline.
-import ./geometry { Point, Rect, nowhere, point, polar }
+import ./geometry { Point, Rect, point, polar }
 
 // One touch of an oval pen.
 pub data Nib { at: Point, radius: Point }
@@ -97,11 +97,7 @@ pub fn Shape.bounds(self) -> Rect {
   match self {
     :sweep(from, to) => from.bounds().joined(to.bounds())
     :polygon(corners, margin) => Rect.around(corners).grown(max(margin, 0))
-    :union(parts) => {
-      var bounds = nowhere
-      for part in parts { bounds = bounds.joined(part.bounds()) }
-      bounds
-    }
+    :union(parts) => Rect.enclosing(parts, part => part.bounds())
     :difference(kept, _) => kept.bounds()
     :intersection(first, second) => first.bounds().overlap(second.bounds())
   }
