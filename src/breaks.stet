@@ -42,6 +42,45 @@ fn is_closing_mark(glyphs: [Glyph], at: Int) -> Bool {
     and not (glyphs.get(at + 1) is some(next) and next.is_letter_or_digit())
 }
 
+// For each glyph, the dash that it is, or that it's a closing mark of.
+fn dashes(glyphs: [Glyph]) -> List<Int?> {
+  var found = List<Int?>(), dash: Int? = none
+  for at, glyph in glyphs {
+    if glyph.is_dash() { dash = at } else if not is_closing_mark(glyphs, at) { dash = none }
+    found.push(dash)
+  }
+
+  found
+}
+
+// Where a glyph is in a number that has a minus sign. In "-$1,000" the prefix is "-$".
+type InNumber = outside | prefix | digits
+
+fn signed_numbers(glyphs: [Glyph], is_minus: [Bool]) -> List<InNumber> {
+  // Whether the next letter or digit after each glyph is a digit.
+  var leads_to_digit = List.filled(glyphs.size, false)
+  for at in reverse 1..glyphs.size {
+    leads_to_digit[at - 1] = if glyphs[at].is_letter_or_digit() {
+      glyphs[at].is_digit()
+    } else {
+      leads_to_digit[at]
+    }
+  }
+
+  var found = List<InNumber>(), place = InNumber.outside
+  for at, glyph in glyphs {
+    place = match place {
+      :prefix => if glyph.is_digit() { :digits } else { :prefix }
+      :digits if glyph.is_digit() or glyph.is_one_of(".,") => :digits
+      else => if is_minus[at] and leads_to_digit[at] { :prefix } else { :outside }
+    }
+
+    found.push(place)
+  }
+
+  found
+}
+
 // Whether this glyph, which isn't the last, is a mark that joins two pieces of a word.
 fn ends_piece_at(glyphs: [Glyph], at: Int, is_minus: [Bool]) -> Bool {
   glyphs[at].is_one_of("/+&·,.:;_")
@@ -49,42 +88,27 @@ fn ends_piece_at(glyphs: [Glyph], at: Int, is_minus: [Bool]) -> Bool {
     and not (at > 0 and is_minus[at - 1])
 }
 
-// Keeps each minus sign with all of its number, as in "-.5", "-$5" and "-1,000".
-fn hold_numbers(edit found: List<Seam>, glyphs: [Glyph], is_minus: [Bool]) {
-  var sign: Int? = none  // the first since the last letter or digit
-  var is_in_number = false
-  for at, glyph in glyphs {
-    if is_minus[at] and sign is none { sign = at }
-    if not glyph.is_digit() and not glyph.is_one_of(".,") { is_in_number = false }
-    if not glyph.is_letter_or_digit() { continue }
-
-    if sign.take() is some(start) and glyph.is_digit() {
-      for mark in start..at { found[mark] = :bond }
-      is_in_number = true
-    } else if is_in_number and found[at - 1] == :piece_end {
-      found[at - 1] = :decimal
-    }
-  }
-}
-
 fn careful_seams(glyphs: [Glyph]) -> List<Seam> {
   is_minus = minus_signs(glyphs)
-  var found = List<Seam>()
-  var dash: Int? = none  // the one that this glyph is, or is a closing mark of
-  for at in 0..glyphs.size - 1 {
-    if glyphs[at].is_dash() { dash = at } else if not is_closing_mark(glyphs, at) { dash = none }
+  dash_of = dashes(glyphs)
+  in_number = signed_numbers(glyphs, is_minus)
 
-    is_bond = is_minus[at] or (dash is not none and is_closing_mark(glyphs, at + 1))
-    if is_bond {
-      found.push(:bond)
-    } else if dash is some(start) and not is_minus[start] {
-      found.push(:word_end)
-    } else {
-      found.push(if ends_piece_at(glyphs, at, is_minus) { :piece_end } else { :inner })
+  // The first rule that applies decides the seam.
+  List.filled_by(glyphs.size, at => {
+    if at == glyphs.size - 1 { return Seam.word_end }
+
+    // A minus sign stays with what follows it, and all the way to its number.
+    if is_minus[at] or in_number[at] is :prefix { return :bond }
+
+    // Closing marks stay with their dash. A word ends after them, unless it's a minus sign.
+    if dash_of[at] is some(dash) {
+      if is_closing_mark(glyphs, at + 1) { return :bond }
+      if not is_minus[dash] { return :word_end }
     }
-  }
 
-  found.push(:word_end)
-  hold_numbers(edit found, glyphs, is_minus)
-  found
+    if not ends_piece_at(glyphs, at, is_minus) { return :inner }
+
+    // A minus sign keeps all of its number, if that can fit.
+    if in_number[at] is :digits and glyphs[at + 1].is_digit() { :decimal } else { :piece_end }
+  })
 }
