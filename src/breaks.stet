@@ -1,13 +1,17 @@
-// Says where a line of a name may end.
+// Says where a line of a name may end, by the rules in NOTES.md. `seams` says what's between each
+// glyph and the next, `allowed` finds the seams that can end a line, and `best` picks among those.
 import ./font { Glyph }
 
-// What's between a glyph and the next, from the best place to break to the worst.
-pub type Seam =
-  | word_end   // a space, or after a hyphen or dash and its closing marks
-  | piece_end  // after a mark that joins words, such as a slash
-  | decimal    // after the point or comma in a number that has a minus sign
-  | inner      // anywhere else in a word
-  | bond       // between a minus sign and what it's for, or a dash and its closing marks
+// What's between a glyph and the next. A line may always end at a seam of rank 0. It may end at a
+// higher rank only where the lower ones leave a stretch that's too long for any line.
+pub table Seam | rank: Int | is_inside_piece: Bool {
+  space        | 0         | false  // or the end of the text
+  word_end     | 0         | false  // after a hyphen or dash and its closing marks
+  piece_end    | 1         | false  // after a mark that joins words, such as a slash
+  decimal      | 2         | true  // after the point or comma in a number that has a minus sign
+  inner        | 3         | true  // anywhere else in a word
+  bond         | 4         | true  // between a minus sign and what it's for, or a dash and its closing marks
+}
 
 // Signs are printed by the careful rules. The rough ones only set the name in a rehearsal, which
 // decides the gags' details. They mustn't change, or the pictures of names with a `|` would too.
@@ -18,11 +22,8 @@ pub fn seams(glyphs: [Glyph], rules: Rules) -> List<Seam> {
   match rules {
     :careful => careful_seams(glyphs)
     :rough => List.filled_by(glyphs.size, at => {
-      if at == glyphs.size - 1 or (at > 0 and glyphs[at].is_dash()) {
-        Seam.word_end
-      } else {
-        :inner
-      }
+      if at == glyphs.size - 1 { return Seam.space }
+      if at > 0 and glyphs[at].is_dash() { :word_end } else { :inner }
     })
   }
 }
@@ -95,7 +96,7 @@ fn careful_seams(glyphs: [Glyph]) -> List<Seam> {
 
   // The first rule that applies decides the seam.
   List.filled_by(glyphs.size, at => {
-    if at == glyphs.size - 1 { return Seam.word_end }
+    if at == glyphs.size - 1 { return Seam.space }
 
     // A minus sign stays with what follows it, and all the way to its number.
     if is_minus[at] or in_number[at] is :prefix { return :bond }
@@ -111,4 +112,46 @@ fn careful_seams(glyphs: [Glyph]) -> List<Seam> {
     // A minus sign keeps all of its number, if that can fit.
     if in_number[at] is :digits and glyphs[at + 1].is_digit() { :decimal } else { :piece_end }
   })
+}
+
+// A place where a line may end, which is just before the glyph `at`.
+pub data Break { at: Size, seam: Seam }
+
+// The breaks in a text that has these seams, in order. `is_too_long` says whether the glyphs from
+// one place up to another are too long for any line.
+pub fn allowed(text: [Seam], is_too_long: fn(Size, Size) -> Bool) -> List<Break> {
+  breaks_between(0, text.size, 0, text, is_too_long)
+}
+
+// Cuts a stretch at the seams of this rank, and any part that's still too long at the next rank.
+fn breaks_between(
+  start: Size,
+  end: Size,
+  rank: Int,
+  text: [Seam],
+  is_too_long: fn(Size, Size) -> Bool,
+) -> List<Break> {
+  var found = List<Break>(), from = start
+  for at in start + 1..=end {
+    seam = text[at - 1]
+    if seam.rank > rank { continue }
+
+    if at - from > 1 and is_too_long(from, at) {
+      found.append(breaks_between(from, at, rank + 1, text, is_too_long))
+    } else {
+      found.push(Break { at, seam })
+    }
+
+    from = at
+  }
+
+  found
+}
+
+// The index of the break that ends a line with room up to `limit`, or none if it reaches no break.
+// The line takes as much as it can, but splits a piece only if that piece starts the line.
+pub fn best(ahead: [Break], limit: Size) -> Size? {
+  in_reach = ahead.find_where(one => one.at > limit) else ahead.size
+  if in_reach == 0 { return none }
+  ahead[..in_reach].find_last_where(one => not one.seam.is_inside_piece) else in_reach - 1
 }

@@ -138,14 +138,14 @@ fn set_split(sorts: [Sort], big: Int?, split: Int, size: F64) -> Motto? {
 fn find_big_comma(sorts: [Sort]) -> Int? {
   first = try sorts.find_where(sort => sort.glyph.is_letter_or_digit())
   last = try sorts.find_last_where(sort => sort.glyph.is_letter_or_digit())
-  first + try sorts[first..last].find_where(sort => sort.glyph.text == "," and sort.is_before_space)
+  first + try sorts[first..last].find_where(sort => sort.glyph.text == "," and sort.seam is :space)
 }
 
 // Where the first line may end, best first: at the motto's end, and then the most evenly.
 fn splits(sorts: [Sort], big: Int?) -> List<Int> {
   var inner = List<Int>()
   for at in 1..sorts.size {
-    if sorts[at - 1].is_before_space and at != big { inner.push(at) }
+    if sorts[at - 1].seam is :space and at != big { inner.push(at) }
   }
 
   inner.sort_by(at => (width(sorts[..at]) - width(sorts[at..])).abs())
