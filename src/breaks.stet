@@ -13,21 +13,6 @@ pub table Seam | rank: Int | is_inside_piece: Bool {
   bond         | 4         | true  // between a minus sign and what it's for, or a dash and its closing marks
 }
 
-// Signs are printed by the careful rules. The rough ones only set the name in a rehearsal, which
-// decides the gags' details. They mustn't change, or the pictures of names with a `|` would too.
-pub type Rules = careful | rough
-
-// The seam after each glyph of some text that has no spaces.
-pub fn seams(glyphs: [Glyph], rules: Rules) -> List<Seam> {
-  match rules {
-    :careful => careful_seams(glyphs)
-    :rough => List.filled_by(glyphs.size, at => {
-      if at == glyphs.size - 1 { return Seam.space }
-      if at > 0 and glyphs[at].is_dash() { :word_end } else { :inner }
-    })
-  }
-}
-
 // Whether each glyph is a minus sign.
 fn minus_signs(glyphs: [Glyph]) -> List<Bool> {
   first = glyphs.find_where(glyph => glyph.is_letter_or_digit()) else glyphs.size
@@ -89,7 +74,8 @@ fn ends_piece_at(glyphs: [Glyph], at: Int, is_minus: [Bool]) -> Bool {
     and not (at > 0 and is_minus[at - 1])
 }
 
-fn careful_seams(glyphs: [Glyph]) -> List<Seam> {
+// The seam after each glyph of some text that has no spaces.
+pub fn seams(glyphs: [Glyph]) -> List<Seam> {
   is_minus = minus_signs(glyphs)
   dash_of = dashes(glyphs)
   in_number = signed_numbers(glyphs, is_minus)

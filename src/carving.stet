@@ -74,7 +74,13 @@ fn Story.throw_curl(edit self, time: Int) {
 }
 
 // Cuts away a large area a strip at a time, starting on the duck's side and driving it across.
-fn Story.clear(edit self, area: Shape, strips: Int, spacing: F64 = trace.usual_spacing) {
+fn Story.clear(
+  edit self,
+  area: Shape,
+  strips: Int,
+  done: Checkpoint,
+  spacing: F64 = trace.usual_spacing,
+) {
   bounds = area.bounds().overlap(face)
   heading = if @duck.spot().x > bounds.center().x { -1.0 } else { 1.0 }
   pitch = bounds.width() / F64(strips)
@@ -92,7 +98,8 @@ fn Story.clear(edit self, area: Shape, strips: Int, spacing: F64 = trace.usual_s
     @carve(stroke, 110 + milliseconds(geometry.length(stroke.route) / 3.2))
   }
 
-  @keep_luck()
+  // The name's and motto's shapes decide how many strips threw curls, and how often the duck ran.
+  @keep_luck(done)
   @now = max(@now, @duck.lands_at())
   @duck.face.set(@now, :calm)
 }

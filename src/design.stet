@@ -6,7 +6,6 @@
 import math { tau }
 import random { Rng }
 import ./block { face }
-import ./breaks { Rules }
 import ./chance { between, pick }
 import ./font { Style, Typeface }
 import ./geometry { Point, Rect, curve, mix, point, polar }
@@ -33,7 +32,7 @@ pub const picture = face.grown(-17)
 
 const skyline_y = 176.0
 const waterline_y = 424.0
-const name_area = Rect { left: -312, top: 200, right: 304, bottom: 398 }
+pub const name_area = Rect { left: -312, top: 200, right: 304, bottom: 398 }
 
 // The sky and the pond have spots that are kept plain, so that an accident there will show. Each is
 // the point that the duck stands on.
@@ -46,6 +45,18 @@ pub data Choices {
   ink: HexColor? = none,  // in place of the palette's dark ink
   typeface: Typeface? = none,
   motto: Text? = none,
+}
+
+// What a seed picks for a sign. It picks even where a shop has chosen, so that its later picks stay
+// the same.
+pub data Picks { palette: Palette, style: Style, motto: Text }
+
+pub fn picks(edit rng: Rng) -> Picks {
+  Picks {
+    palette: pick(edit rng, Palette.all),
+    style: Style { has_serifs: rng.chance(0.6), slant: pick(edit rng, [0.0, 0.0, font.italic]) },
+    motto: pick(edit rng, stock_mottos),
+  }
 }
 
 // The name is too long in the chosen lettering. This is the first that it does fit in.
@@ -142,15 +153,16 @@ fn gleams(name: Lettering) -> Shape {
   core.minus(core.moved(point(-1, 1) * (name.size * 0.022)))
 }
 
-// Some styles take more room than others. A name that doesn't fit in the seed's own gets another.
-// One that doesn't fit in a chosen style is refused.
-fn set_name(name: Str, seeds_style: Style, chosen: Typeface?, rules: Rules) -> Lettering {
-  wanted = chosen?.style else seeds_style
-  for typeface in Typeface.all.sorted_by(one => one.style != wanted) {
-    set = lettering.fit(name, typeface.style, name_area, rules) catch Unreadable(:too_long) {
-      continue
-    }
+// Some styles take more room than others, so a name that's too long in one may fit in the next.
+pub fn typefaces_to_try(wanted: Style) -> List<Typeface> {
+  Typeface.all.sorted_by(one => one.style != wanted)
+}
 
+// A name that doesn't fit in the seed's style gets another. One that doesn't fit in a chosen style
+// is refused.
+pub fn set_name(name: Str, seeds_style: Style, chosen: Typeface? = none) -> Lettering {
+  for typeface in typefaces_to_try(chosen?.style else seeds_style) {
+    set = lettering.fit(name, typeface.style, name_area) catch Unreadable(:too_long) { continue }
     if chosen is not none and typeface != chosen { fail FitsInstead { typeface } }
     return set
   }
@@ -158,24 +170,25 @@ fn set_name(name: Str, seeds_style: Style, chosen: Typeface?, rules: Rules) -> L
   fail Unreadable.too_long
 }
 
-// The seed makes its own pick even where there's a choice, so that its later picks stay the same.
-pub fn design(
-  name: Str,
+pub fn design(name: Str, edit rng: Rng, choices: Choices = Choices {}) -> Design {
+  seeds = picks(edit rng)
+  around(set_name(name, seeds.style, choices.typeface), seeds, edit rng, choices)
+}
+
+// The design for a name that has been set.
+pub fn around(
+  name: Lettering,
+  seeds: Picks,
   edit rng: Rng,
   choices: Choices = Choices {},
-  rules: Rules = :careful,
 ) -> Design {
-  seeds_palette = pick(edit rng, Palette.all)
-  style = Style { has_serifs: rng.chance(0.6), slant: pick(edit rng, [0.0, 0.0, font.italic]) }
-  backward =
-    set_name(name, style, choices.typeface, rules).placed(Placement { scale: point(-1, 1) })
+  backward = name.placed(Placement { scale: point(-1, 1) })
   letters = backward.shape()
   outlined = letters.grown(0.8 + backward.size * 0.016)
   shaded = extruded(outlined, backward.size * 0.075)
   clearance = shaded.grown(7)
 
-  seeds_motto = pick(edit rng, stock_mottos)
-  set = motto.fit(choices.motto else seeds_motto)
+  set = motto.fit(choices.motto else seeds.motto)
   words = set.words.placed(Placement { scale: point(-1, 1) })
   comma_at = block.mirror(set.comma_at)
   big_comma = motto.comma().mirrored().moved(comma_at)
@@ -189,7 +202,7 @@ pub fn design(
   // shade goes right up to the letters, since a small one's outline is too thin to be cut all
   // around.
   Design {
-    colors: (choices.palette else seeds_palette).with_ink(choices.ink),
+    colors: (choices.palette else seeds.palette).with_ink(choices.ink),
     name: backward,
     perch: comma_at - point(0, 11),
     motto_spacing: set.spacing(),

@@ -18,7 +18,7 @@ fn Story.drain_pond(edit self) {
   for side in [first, -first] {
     half = Rect.around([point(center.x - side * 2, 400), point(side * face.right, face.bottom)])
     @go(@footing(point(side * 270, 500)))
-    @clear(@design.pond.within(rectangle(half)).minus(island), 2)
+    @clear(@design.pond.within(rectangle(half)).minus(island), 2, :pond_drained(side < 0))
   }
 
   route = geometry.curve(24, part => center + polar(70 - 26 * part, -20 - 700 * part))

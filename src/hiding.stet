@@ -28,7 +28,9 @@ fn Story.hiding_places(edit self) -> List<Glyph> {
   letters = lines.first_where(line => not line.is_empty()) else panic("a name has a letter")
   last = letters[letters.size - 1]
   others = @rng.sample(letters[..max(letters.size - 1, 1)], 2)
-  @keep_luck()
+
+  // How many numbers that took depends on how many letters are on the line.
+  @keep_luck(:hiding_places_picked)
   [others[0], others[others.size - 1], last]
 }
 

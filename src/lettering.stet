@@ -1,6 +1,6 @@
 // Sets a name in lines, as large as will fit.
 import unicode
-import ./breaks { Break, Rules, Seam }
+import ./breaks { Break, Seam }
 import ./font { Glyph, Style, capital_height }
 import ./geometry { Rect, point }
 import ./shape { Placement, Shape, union }
@@ -38,11 +38,11 @@ pub fn Lettering.bounds(self) -> Rect { Rect.enclosing(@glyphs(), glyph => glyph
 // A glyph in its place on one endless line, and the seam after it.
 pub data Sort { glyph: Glyph, bounds: Rect, seam: Seam }
 
-pub fn set_on_one_line(text: Str, style: Style, rules: Rules = :careful) -> List<Sort> {
+pub fn set_on_one_line(text: Str, style: Style) -> List<Sort> {
   var sorts = List<Sort>()
   for word in unicode.words(text) {
     glyphs = font.glyphs(word, style)
-    seams = breaks.seams(glyphs, rules)
+    seams = breaks.seams(glyphs)
     for at, glyph in glyphs {
       gap = if at == 0 { word_gap } else { letter_gap }
       x = if sorts.last() is some(before) { before.glyph.advance_to(glyph) + gap } else { 0.0 }
@@ -128,7 +128,7 @@ fn lines_that_fit(sorts: [Sort], allowed: [Break], area: Rect, scale: F64) -> Li
 }
 
 // Breaks one long line at its seams, so that it's as large as fits.
-fn fit_wrapped(sorts: [Sort], area: Rect) -> Lettering {
+pub fn fit_wrapped(sorts: [Sort], area: Rect) -> Lettering {
   longest = line_width(area, smallest_capital / capital_height)
   allowed = breaks.allowed(
     sorts.map(sort => sort.seam),
@@ -145,8 +145,8 @@ fn fit_wrapped(sorts: [Sort], area: Rect) -> Lettering {
 }
 
 // Each `|` starts a new line, and a name that has one breaks nowhere else.
-pub fn fit(name: Str, style: Style, area: Rect, rules: Rules = :careful) -> Lettering {
-  typed = name.split('|').map(line => set_on_one_line(line, style, rules))
+pub fn fit(name: Str, style: Style, area: Rect) -> Lettering {
+  typed = name.split('|').map(line => set_on_one_line(line, style))
   if typed.size > 1 and typed.any(line => line.is_empty()) { fail Unreadable.empty_line }
   if not typed.any(line => line.any(sort => sort.glyph.is_letter_or_digit())) {
     fail Unreadable.no_letters

@@ -1,19 +1,18 @@
 // Stages one printing, from the fresh block to the finished sign. It's written in the order that
 // things happen: each action plans its movements from `now`, and moves `now` on.
-part carving, fates, finale, footing, gags, hiding, printing
+part carving, fates, finale, footing, gags, hiding, printing, rehearsal
 
 import random { Rng }
 import ./block { Block, Cut, face }
-import ./breaks { Rules }
 import ./casting { Act, Cast }
 import ./chance { between, pick }
 import ./design { Choices, Design }
 import ./duck { Duck, Face, Stance }
 import ./effects { Balloon, Camera, Flying }
 import ./figures
-import ./font { Glyph }
+import ./font { Glyph, Style }
 import ./geometry { Outline, Point, Rect, point, polar }
-import ./lettering { Unreadable }
+import ./lettering { Lettering, Unreadable }
 import ./lino { Coat }
 import ./palette
 import ./printmaker { Printmaker, Tool }
@@ -40,8 +39,7 @@ pub type Story {
   pub readonly poster: Int = 0,      // the moment that best stands for the whole cartoon
   now: Int = 0,
   rng: Rng,
-  rehearsal: List<Rng>,  // the `luck` of the chase that was rehearsed, if this is another
-  luck: List<Rng> = [],  // the generator after each call of `keep_luck`
+  luck: Luck,  // what rehearsal.stet saves of `rng`
 }
 
 pub fn Story.length(self) -> Int { @now }
@@ -51,61 +49,36 @@ pub fn Story.home(self) -> Point { @cast.acts[0].spot }
 
 fn milliseconds(time: F64) -> Int { time.round().to_int() else panic("a time is finite") }
 
-// How many random numbers some actions use depends on the shapes that a shop chose. Each of those
-// ends by going back to the rehearsal's numbers, so that the gags after it stay the seed's own.
-fn Story.keep_luck(edit self) {
-  if @rehearsal.get(@luck.size) is some(rehearsed) { @rng = rehearsed }
-  @luck.push(@rng)
-}
-
-// The luck of the chase with no choices and rough breaks, unless `plan` has the very same shapes.
-fn rehearse(name: Str, seed: u64, plan: Design) -> List<Rng> {
-  // A name that fits only with careful breaks, or only with its own, is rehearsed with those.
-  whole = lettering.unbroken(name)
-  for (text, rules) in [
-    (whole[..], Rules.rough),
-    (whole[..], Rules.careful),
-    (name, Rules.careful),
-  ] {
-    var rng = random.new(seed)
-    own = design.design(text, edit rng, Choices {}, rules) catch Unreadable(:too_long) { continue }
-    if (Design { ..own, colors: plan.colors }) == plan { return [] }
-    return perform(own, rng, []).luck
-  }
-
-  panic("a name that fits with choices fits without them")
-}
-
 pub fn stage(name: Str, seed: u64, choices: Choices = Choices {}) -> Story {
   var rng = random.new(seed)
   plan = design.design(name, edit rng, choices)
-  perform(plan, rng, rehearse(name, seed, plan))
+  rehearse_and_perform(name, seed, plan, rng)
 }
 
-fn perform(plan: Design, take rng: Rng, take rehearsal: List<Rng>) -> Story {
+fn perform(plan: Design, take rng: Rng, take luck: Luck = Map()) -> Story {
   cast = casting.cast(edit rng)
   home = cast.acts[0].spot
   duck = Duck { ground: Motion(home), facing: Track(1) }
   guest = Duck { ground: Motion(block.mirror(home)), facing: Track(-1), stance: Cues(:unseen) }
-  var story = Story { design: plan, cast, duck, guest, rng, rehearsal, now: 200 }
+  var story = Story { design: plan, cast, duck, guest, rng, luck, now: 200 }
 
   story.perform_gags()
   story.cut_keyline()
-  story.clear(plan.name_outline, 3)
-  story.clear(plan.motto.plus(plan.waves), 2, plan.motto_spacing)
+  story.clear(plan.name_outline, 3, :name_outlined)
+  story.clear(plan.motto.plus(plan.waves), 2, :motto_cut, plan.motto_spacing)
   story.print()
 
   story.perform_gags()
-  story.clear(plan.field, 4)
+  story.clear(plan.field, 4, :field_cleared)
   story.hide_among_letters()
   story.print()
 
   story.perform_gags()
-  story.clear(plan.sky, 4)
-  story.clear(plan.reflection, 1)
+  story.clear(plan.sky, 4, :sky_cleared)
+  story.clear(plan.reflection, 1, :reflection_cut)
   story.print()
 
-  story.clear(plan.shade, 3)
+  story.clear(plan.shade, 3, :shade_cleared)
   story.drain_pond()
   story.print()
 
