@@ -4,13 +4,13 @@ import cli
 import io
 import system
 import ./cartoon
-import ./design { Choices, FitsInstead }
-import ./font { NoGlyph, Typeface }
+import ./design { Choices }
+import ./font { Typeface }
 import ./hex_color { HexColor }
-import ./lettering { Unreadable }
-import ./motto { BadMotto }
-import ./palette { Palette, TooLight }
+import ./lettering
+import ./palette { Palette }
 import ./pasted
+import ./refusals
 import ./sign
 import ./story
 
@@ -62,34 +62,13 @@ fn report(exit_code: u8, message: Str) -> u8 {
   io.report(exit_code, "hold-still-duck: {system.unquoted_line(message)}")
 }
 
-fn describe(missing: NoGlyph, place: Str) -> Text {
-  "can't carve \"{missing.text}\" ({missing.codes()}){place}: respell it or leave it out"
-}
-
 fn main() -> u8 {
   options = cli.read<Options>("hold-still-duck") catch e {
-    // The value can be missing too, since a shell takes an unquoted # for the start of a comment.
-    if "{e.name}" == "--ink" {
-      return report(2, "--ink needs six hex digits, such as 2e1503 or '#2E1503'")
-    }
-
-    return cli.report(e)
+    message = refusals.for_option(e.name) else return cli.report(e)
+    return report(2, message)
   }
 
-  picture = draw(options) catch e {
-    return report(2, match e {
-      NoGlyph(missing) => describe(missing, "")
-      Unreadable(:no_letters) => "the name needs at least one letter or digit"
-      Unreadable(:empty_line) => "the name has an empty line: each | needs something on both sides"
-      Unreadable(:too_long) => "the name is too long to stay readable on the sign"
-      FitsInstead(other) => "the name is too long in this style, but fits with --lettering {other.typeface.name.replace("_", "-")}"
-      BadMotto(:no_glyph(missing)) => describe(missing, " in the motto")
-      BadMotto(:no_letters) => "the motto needs at least one letter or digit"
-      BadMotto(:too_long) => "the motto is too long to stay readable on the sign"
-      TooLight(_) => "--ink is too light for the name to stand out: choose a darker color"
-    })
-  }
-
+  picture = refusals.explained(() => draw(options)) catch e { return report(2, e.message) }
   io.save_or_print(options.out?.path(), add => add(picture)) catch e { return report(1, "{e}") }
 
   0
