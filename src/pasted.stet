@@ -1,4 +1,4 @@
-// A pasted name can bring characters with it that its owner can't see, and so can't remove.
+// A pasted name or motto can bring characters that its owner can't see, and so can't remove.
 
 table is_dropped(character: Char) -> Bool {
   '\u{ad}'                 => true  // the soft hyphen
@@ -9,13 +9,13 @@ table is_dropped(character: Char) -> Bool {
   else                     => false
 }
 
-// The name as it would be typed.
-pub fn cleaned(name: Str) -> Text {
+// The text as it would be typed.
+pub fn cleaned(text: Str) -> Text {
   // Every other character is kept, in order, so it can't matter where the dropped ones were.
-  claim result.char_list() == name.char_list().filter(character => not is_dropped(character))
+  claim result.char_list() == text.char_list().filter(character => not is_dropped(character))
 
   var kept = ""
-  for character in name.chars {
+  for character in text.chars {
     if not is_dropped(character) { kept.push_char(character) }
   }
 

@@ -1,5 +1,6 @@
 // Pieces of SVG source. They're Text and not Html, since Html refuses data in an animation's
-// values. The only outside text is the title, which `document` escapes.
+// values. The only outside text is the title, which `document` escapes, and a shop's ink, which is
+// safe as it is, since a HexColor has only a # and six hex digits.
 import markup
 import ./geometry { Outline, Point, Rect }
 
