@@ -1,32 +1,49 @@
-// These tests look at where the lines of a set name end.
-import random
+// These tests look at where the lines of a set name end. A "|" stands for the end of a line.
 import ./design
 import ./font { Style }
 import ./geometry { Rect, nowhere }
-import ./lettering { Unreadable }
+import ./lettering { Unreadable, read_back, spelled_out }
 
-// The name on the sign, with a "|" between its lines and no spaces.
-fn on_the_sign(name: Str) -> Text {
-  var rng = random.new(1)
-  lines = design.design(name, edit rng).name.lines
-  lines.map(line => line.map(glyph => glyph.text).join("")).join("|")
+fn on_the_sign(name: Str) -> Text { spelled_out(design.planned(name, 1).name) }
+
+// Words, which end at spaces, hyphens and dashes.
+expect read_back("Stratford-upon-Avon Boats") == "STRATFORD-|UPON-AVONBOATS"
+
+test "a hyphen from a word processor is as good a place to break as a typed one" {
+  typed = "Stratford-upon-Avon-and-Henley-in-Arden"
+  expect read_back(typed.replace("-", "‐")).replace("‐", "-") == read_back(typed)
 }
 
-test "a minus sign stays with its number after a bracket or a quote" {
-  expect on_the_sign("Frozen (-18°C) Foods").contains("(-18°C)")
-  expect on_the_sign("Ice Bar \"-18°\" Berlin").contains("\"-18°\"")
-  expect on_the_sign("Outlet (-70%) Store").contains("(-70%)")
+test "a word is split only if nothing else fits" {
+  expect not read_back("Supercalifragilistic").contains("|")
+  expect read_back("Llanfairpwllgwyngyllgogerychwyrndrobwllllantysiliogogogoch").contains("|")
 }
 
-test "closing marks stay with the hyphen before them, and the line can end after them" {
-  expect on_the_sign("Huber Obst-, Wein- und Gartenbau").contains("OBST-,")
-  expect on_the_sign("Meyer (Fahrrad-)Werkstatt").contains("-)|WERKSTATT")
-  expect on_the_sign("Meyer Damen-/Herrenmode").contains("DAMEN-/|HERRENMODE")
+test "a word that fits isn't split just because another one has to be" {
+  expect read_back("Donaudampfschifffahrtsgesellschaft Oberammergauerkonditorei")
+    .contains("OBERAMMERGAUERKONDITOREI")
 }
 
-test "a quote closes only if no letter or digit is straight after it" {
-  expect on_the_sign("Fahrrad-“Werkstatt”") == "FAHRRAD-|“WERKSTATT”"
-  expect on_the_sign("„Fahrrad-“/Werkstatt") == "„FAHRRAD-“/|WERKSTATT"
+table Joint | text: Str {
+  space     | " "
+  hyphen    | "-"
+  typeset   | "‐"
+  en_dash   | "–"
+  em_dash   | "—"
+}
+
+data Piece { length: Length, joint: Joint }
+type Length = Int where 1 <= it <= 45
+type Pieces = List<Piece> where 1 <= it.size <= 4
+
+test "a word is split only if it can't be set whole even by itself" (pieces: Pieces) {
+  // Each word has a letter of its own, by which to find it again.
+  words = List.filled_by(pieces.size, at => ["H", "N", "U", "D"][at].repeat(pieces[at].length))
+  name = List.filled_by(pieces.size, at => words[at] + pieces[at].joint.text)
+  lines = read_back(name.join("")) catch Unreadable(:too_long) { return }
+  for at, word in words {
+    expect lines.contains(word) or read_back(name[at]).contains("|")
+  }
 }
 
 test "a word that's too long for a line breaks at its marks, and one that fits doesn't" {
@@ -37,10 +54,33 @@ test "a word that's too long for a line breaks at its marks, and one that fits d
   expect on_the_sign("24/7") == "24/7"
 }
 
+// Minus signs.
+test "a minus sign stays with its number" {
+  expect read_back("{"I".repeat(each(1..30))} -4000000000").contains("-4000000000")
+}
+
+test "a minus sign stays with its number after a bracket or a quote" {
+  expect on_the_sign("Frozen (-18°C) Foods").contains("(-18°C)")
+  expect on_the_sign("Ice Bar \"-18°\" Berlin").contains("\"-18°\"")
+  expect on_the_sign("Outlet (-70%) Store").contains("(-70%)")
+}
+
 test "a minus sign keeps all of its number in a word that's too long for a line" {
   number = each("-.5", "-$.50", "-18,5°C", "--5")
   name = "{"I".repeat(each(1..30))}/Tiefkühlkost/{number}/Lagerung/Transport"
   expect on_the_sign(name).contains(number)
+}
+
+// Closing marks.
+test "closing marks stay with the hyphen before them, and the line can end after them" {
+  expect on_the_sign("Huber Obst-, Wein- und Gartenbau").contains("OBST-,")
+  expect on_the_sign("Meyer (Fahrrad-)Werkstatt").contains("-)|WERKSTATT")
+  expect on_the_sign("Meyer Damen-/Herrenmode").contains("DAMEN-/|HERRENMODE")
+}
+
+test "a quote closes only if no letter or digit is straight after it" {
+  expect on_the_sign("Fahrrad-“Werkstatt”") == "FAHRRAD-|“WERKSTATT”"
+  expect on_the_sign("„Fahrrad-“/Werkstatt") == "„FAHRRAD-“/|WERKSTATT"
 }
 
 // A plain model of NOTES.md's rules. Its names are in capitals, with a glyph for each character,

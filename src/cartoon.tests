@@ -3,7 +3,7 @@ import ./block
 import ./design { Choices }
 import ./font { Typeface }
 import ./geometry { Rect }
-import ./mottos { Phrase }
+import ./phrases { Phrase }
 import ./painter { Grid, Picture, Pixel }
 import ./palette { Palette }
 import ./player { Animation, Element, Value, just_after, just_before }
@@ -349,7 +349,7 @@ test "whatever is chosen, the sign is the block's impressions, and the duck has 
 ) {
   set_time_limit(120s)
   staged =
-    story.stage("The|Red Lion", seed, Choices { palette, typeface, motto: mottos.fitting(phrase) })
+    story.stage("The|Red Lion", seed, Choices { palette, typeface, motto: phrases.fitting(phrase) })
   expect_stacked_impressions("The Red Lion", staged)
   expect_no_lino_back("The Red Lion", staged)
   expect_lino_under_feet("The Red Lion", staged)

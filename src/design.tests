@@ -1,16 +1,24 @@
-import ./lettering { Unreadable }
+import ./shops { creperie }
+
+// A seed's design, and its generator as the chase gets it.
+pub fn from_seed(name: Str, seed: u64, choices: Choices = Choices {}) -> (Design, Rng) {
+  var rng = random.new(seed)
+  plan = design(name, edit rng, choices)
+  (plan, rng)
+}
+
+pub fn planned(name: Str, seed: u64, choices: Choices = Choices {}) -> Design {
+  from_seed(name, seed, choices).0
+}
 
 fn is_accepted(name: Str, seed: u64) -> Bool {
-  var rng = random.new(seed)
-  _ = design(name, edit rng) catch Unreadable(:too_long) { return false }
+  _ = planned(name, seed) catch Unreadable(:too_long) { return false }
   true
 }
 
 test "a name of about 120 characters is accepted, even by a seed that likes serifs" {
-  name = "Crêperie et Pâtisserie Française de la Vallée Enchantée, Spécialités Régionales "
-    + "à Emporter Depuis Très Longtemps Déjà"
-  expect is_accepted(name, 2)
-  expect is_accepted(name, 1)
+  expect is_accepted(creperie, 2)
+  expect is_accepted(creperie, 1)
 }
 
 test "the longest name that one seed accepts is the longest for every seed" {
@@ -22,11 +30,6 @@ test "the longest name that one seed accepts is the longest for every seed" {
     expect is_accepted(word.repeat(count), u64(seed))
     expect not is_accepted(word.repeat(count + 1), u64(seed))
   }
-}
-
-fn planned(name: Str, seed: u64, choices: Choices) -> Design {
-  var rng = random.new(seed)
-  design(name, edit rng, choices)
 }
 
 const in_order = [Typeface.plain, :serif, :italic, :serif_italic]
@@ -65,7 +68,7 @@ test "chosen lettering is never swapped, and its refusal names the first that fi
 }
 
 test "a motto changes only the pond, and takes ripples away without moving the others" (seed: u64) {
-  own = planned("Bo", seed, Choices {})
+  own = planned("Bo", seed)
   chosen = planned("Bo", seed, Choices { motto: "Family butchers since 1987" })
   expect Design {
     ..chosen,

@@ -2,23 +2,24 @@ import ./font { NoGlyph }
 
 const area = Rect { left: -300, top: 0, right: 300, bottom: 200 }
 
-fn read_back(name: Str) -> Text {
-  lines = fit(name, Style {}, area).lines
-  lines.map(line => line.map(glyph => glyph.text).join("")).join("/")
+// The text with a "|" between its lines, and no spaces.
+pub fn spelled_out(set: Lettering) -> Text {
+  set.lines.map(line => line.map(glyph => glyph.text).join("")).join("|")
 }
 
+pub fn read_back(name: Str) -> Text { spelled_out(fit(name, Style {}, area)) }
+
 test read_back {
-  "Bo"                        => "BO"
-  "  Rosa’s \t Bakery "       => "ROSA’S/BAKERY"
-  "Cafe\u{301} Straße"        => "CAFÉ/STRASSE"
-  "Stratford-upon-Avon Boats" => "STRATFORD-/UPON-AVONBOATS"
+  "Bo"                  => "BO"
+  "  Rosa’s \t Bakery " => "ROSA’S|BAKERY"
+  "Cafe\u{301} Straße"  => "CAFÉ|STRASSE"
 }
 
 expect read_back("Jo´s") == "JO'S"
 expect read_back("Phở") == "PHỞ"
 expect read_back("Ħobż") == "ĦOBŻ"
 expect read_back("GROẞ") == "GROSS"
-expect read_back("Padaria 1º de Maio") == "PADARIA/1ºDEMAIO"
+expect read_back("Padaria 1º de Maio") == "PADARIA|1ºDEMAIO"
 expect read_back("Nº 5") == "Nº5"
 expect read_back("Mª José") == "MªJOSÉ"
 expect read_back("Café 360°") == "CAFÉ360°"
@@ -31,25 +32,6 @@ expect read_back("ʼʻ") fails Unreadable.no_letters
 expect read_back("º ª °") fails Unreadable.no_letters
 expect read_back("Duck 鴨") fails NoGlyph { text: "鴨" }
 expect read_back("quack ".repeat(60)) fails Unreadable.too_long
-
-test "a word is split only if nothing else fits" {
-  expect not read_back("Supercalifragilistic").contains("/")
-  expect read_back("Llanfairpwllgwyngyllgogerychwyrndrobwllllantysiliogogogoch").contains("/")
-}
-
-test "a hyphen from a word processor is as good a place to break as a typed one" {
-  typed = "Stratford-upon-Avon-and-Henley-in-Arden"
-  expect read_back(typed.replace("-", "‐")).replace("‐", "-") == read_back(typed)
-}
-
-test "a minus sign stays with its number" {
-  expect read_back("{"I".repeat(each(1..30))} -4000000000").contains("-4000000000")
-}
-
-test "a word that fits isn't split just because another one has to be" {
-  expect read_back("Donaudampfschifffahrtsgesellschaft Oberammergauerkonditorei")
-    .contains("OBERAMMERGAUERKONDITOREI")
-}
 
 table Word | text: Str {
   short    | "I"
@@ -93,34 +75,12 @@ test "every letter is set in order, inside the area and clear of the others" (
   }
 }
 
-table Joint | text: Str {
-  space     | " "
-  hyphen    | "-"
-  typeset   | "‐"
-  en_dash   | "–"
-  em_dash   | "—"
-}
-
-data Piece { length: Length, joint: Joint }
-type Length = Int where 1 <= it <= 45
-type Pieces = List<Piece> where 1 <= it.size <= 4
-
-test "a word is split only if it can't be set whole even by itself" (pieces: Pieces) {
-  // Each word has a letter of its own, by which to find it again.
-  words = List.filled_by(pieces.size, at => ["H", "N", "U", "D"][at].repeat(pieces[at].length))
-  name = List.filled_by(pieces.size, at => words[at] + pieces[at].joint.text)
-  lines = read_back(name.join("")) catch Unreadable(:too_long) { return }
-  for at, word in words {
-    expect lines.contains(word) or read_back(name[at]).contains("/")
-  }
-}
-
 test read_back {
-  "The|Red Lion"                              => "THE/REDLION"
-  "B | o"                                     => "B/O"
-  "Fish|&|Chips"                              => "FISH/&/CHIPS"
-  "J. H. Whitaker & Sons | Funeral Directors" => "J.H.WHITAKER&SONS/FUNERALDIRECTORS"
-  "Stratford-upon-Avon Boats|Ltd"             => "STRATFORD-UPON-AVONBOATS/LTD"
+  "The|Red Lion"                              => "THE|REDLION"
+  "B | o"                                     => "B|O"
+  "Fish|&|Chips"                              => "FISH|&|CHIPS"
+  "J. H. Whitaker & Sons | Funeral Directors" => "J.H.WHITAKER&SONS|FUNERALDIRECTORS"
+  "Stratford-upon-Avon Boats|Ltd"             => "STRATFORD-UPON-AVONBOATS|LTD"
 }
 
 expect read_back("?|!") fails Unreadable.no_letters
@@ -152,8 +112,7 @@ test "typed lines are kept, centered, and as large as fits" (
 
   lettering = fit(texts.join("|"), typeface.style, area)
   expect lettering.size.is_near(largest, 1e-6)
-  expect lettering.lines.map(line => line.map(glyph => glyph.text).join(""))
-    == texts.map(text => text.replace(" ", ""))
+  expect spelled_out(lettering) == texts.join("|").replace(" ", "")
   expect area.grown(0.01).joined(lettering.bounds()) == area.grown(0.01)
 
   var floor = area.top - 1

@@ -4,6 +4,7 @@ import sha256
 import shlex
 import unicode
 import server/scenarios { CommandResult, read_file, run_command }
+import ./shops { creperie }
 
 fn with_tool(scene: fn()) { scenarios.run(main, autostart: false, scene) }
 
@@ -292,9 +293,6 @@ test "only the lettering that the seed has anyway gives the same bytes" with sce
     }
   })
 }
-
-const creperie = "Crêperie et Pâtisserie Française de la Vallée Enchantée, Spécialités Régionales "
-  + "à Emporter Depuis Très Longtemps Déjà"
 
 test "a name that's too long in the chosen lettering is refused with one that fits" with scenarios {
   with_tool(() => {

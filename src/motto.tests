@@ -1,6 +1,6 @@
-import ./mottos { Phrase }
+import ./phrases { Phrase }
 
-// Reads left to right, top line first. The big comma is a "*", and a new line is a "/".
+// Reads left to right, top line first. The big comma is a "*", and a new line is a "|".
 fn read_back(text: Str) -> Text {
   Motto { words, comma_at } = fit(text)
   var lines = List<Text>(), is_in_a_line = false
@@ -16,29 +16,29 @@ fn read_back(text: Str) -> Text {
   }
 
   if not is_in_a_line and comma_at.y > words.bounds().bottom { lines.push("*") }
-  lines.join("/")
+  lines.join("|")
 }
 
 test read_back {
   "Come in, duck"              => "COMEIN*DUCK"
-  "Est. 1887"                  => "EST.1887/*"
-  "Family butchers since 1987" => "FAMILYBUTCHERS/SINCE1987/*"
-  "Fresh bread, baked daily"   => "FRESHBREAD*/BAKEDDAILY"
-  "Pão quente, todos os dias"  => "PÃOQUENTE*/TODOSOSDIAS"
-  "1,000 ales, no ducks"       => "1,000ALES*/NODUCKS"
-  "Fine wines and ales, too"   => "FINEWINES/ANDALES*TOO"
+  "Est. 1887"                  => "EST.1887|*"
+  "Family butchers since 1987" => "FAMILYBUTCHERS|SINCE1987|*"
+  "Fresh bread, baked daily"   => "FRESHBREAD*|BAKEDDAILY"
+  "Pão quente, todos os dias"  => "PÃOQUENTE*|TODOSOSDIAS"
+  "1,000 ales, no ducks"       => "1,000ALES*|NODUCKS"
+  "Fine wines and ales, too"   => "FINEWINES|ANDALES*TOO"
   "a, b, c"                    => "A*B,C"
-  "a,b"                        => "A,B/*"
+  "a,b"                        => "A,B|*"
   "a,, b"                      => "A,*B"
   "a , b"                      => "A*B"
   ", a, b"                     => ",A*B"
-  "º, a"                       => "º,A/*"
-  "a, !"                       => "A,!/*"
-  "a, "                        => "A,/*"
+  "º, a"                       => "º,A|*"
+  "a, !"                       => "A,!|*"
+  "a, "                        => "A,|*"
   "(a), (1)"                   => "(A)*(1)"
   "a，\u{a0}b"                 => "A*B"
-  "Fresh bread , and buns too" => "FRESHBREAD*/ANDBUNSTOO"
-  "Home-made-every-day"        => "HOME-MADE-EVERY-DAY/*"
+  "Fresh bread , and buns too" => "FRESHBREAD*|ANDBUNSTOO"
+  "Home-made-every-day"        => "HOME-MADE-EVERY-DAY|*"
 }
 
 expect fit("") fails BadMotto.no_letters
@@ -81,21 +81,21 @@ fn marked(words: [Text]) -> Text {
 }
 
 test "a motto reads as it was typed, and breaks only between words" (phrase: Phrase) {
-  words = mottos.words(phrase)
+  words = phrases.words(phrase)
   seen = read_back(words.join(" ")) catch e {
     expect e is :too_long and words.join(" ").char_count() > 18
       or (e is :no_letters and not words.join("").bytes.any(c => c.is_letter() or c.is_digit()))
     return
   }
 
-  expect seen.replace("/", "") == marked(words)
-  lines = seen.trim_suffix("/*").replace("*", ",").split('/').list()
+  expect seen.replace("|", "") == marked(words)
+  lines = seen.trim_suffix("|*").replace("*", ",").split('|').list()
   expect lines.size <= 2
   expect any count in 1..=words.size { lines[0] == words[..count].join("") }
 }
 
 test "a motto stays in its part of the pond, and nothing in it overlaps" (phrase: Phrase) {
-  Motto { words, comma_at } = fit(mottos.words(phrase).join(" ")) catch _ { return }
+  Motto { words, comma_at } = fit(phrases.words(phrase).join(" ")) catch _ { return }
   big_comma = comma().grown(comma_outline).moved(comma_at).bounds()
   expect 19 <= words.size <= 33
   expect area.grown(0.01).joined(words.bounds()).joined(big_comma) == area.grown(0.01)

@@ -1,4 +1,4 @@
-import ./mottos { Phrase }
+import ./phrases { Phrase }
 import ./shops { Shop }
 
 // The cuts that the gags leave in the sky and the pond, in order. The last round has no gags.
@@ -61,7 +61,7 @@ test "a name that fits only with its own breaks is staged, and keeps its gags" {
 }
 
 test "a motto keeps the seed's gags" (phrase: Phrase, seed: u64) {
-  expect_same_gags(stage("Bo", seed, Choices { motto: mottos.fitting(phrase) }), stage("Bo", seed))
+  expect_same_gags(stage("Bo", seed, Choices { motto: phrases.fitting(phrase) }), stage("Bo", seed))
 }
 
 test "a motto that leaves room for no ripples keeps the seed's gags" {

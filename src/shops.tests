@@ -9,3 +9,8 @@ pub table Shop | title: Str {
   broken       | "&|The|Red Lion Inn"
   long         | "The Quick Brown Fox Jumps Over The Lazy Dog Grooming Parlor, Tea Room and Bicycle Repair Works Since 1987"
 }
+
+// This fits in plain lettering, but is too long with serifs.
+pub const creperie =
+  "Crêperie et Pâtisserie Française de la Vallée Enchantée, Spécialités Régionales "
+    + "à Emporter Depuis Très Longtemps Déjà"

@@ -3,7 +3,7 @@ import ./design { Choices }
 import ./font { Glyph, Style, Typeface }
 import ./lettering { Lettering }
 import ./motto
-import ./mottos { Phrase }
+import ./phrases { Phrase }
 import ./painter { Grid, Picture, Pixel }
 import ./reader
 import ./shape { Placement }
@@ -147,7 +147,7 @@ fn expect_to_read_motto(text: Str, seed: u64) {
 }
 
 test "the motto can be read off the painted sign" (phrase: Phrase, seed: u64) {
-  expect_to_read_motto(mottos.fitting(phrase), seed)
+  expect_to_read_motto(phrases.fitting(phrase), seed)
 }
 
 test "every character can be read in the smallest motto" {

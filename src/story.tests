@@ -1,5 +1,5 @@
 import ./motto
-import ./mottos { Phrase }
+import ./phrases { Phrase }
 import ./shops { Shop }
 
 // Points spread over the whole block.
@@ -243,7 +243,7 @@ fn expect_untouched(text: Str, seed: u64) {
 }
 
 test "nothing touches the motto's letters or accents" (phrase: Phrase, seed: u64) {
-  expect_untouched(mottos.fitting(phrase), seed)
+  expect_untouched(phrases.fitting(phrase), seed)
 }
 
 test "nothing touches a small motto with accents above and below" {
@@ -254,8 +254,7 @@ test "no gag's mark touches the widest mottos, on either side of the pond" {
   set_time_limit(120s)
   var tried = Set<(casting.Gag, Bool)>()
   for seed in 0..150 {
-    var rng = random.new(u64(seed))
-    _ = design.design("Bo", edit rng)
+    var rng = design.from_seed("Bo", u64(seed)).1
     act = casting.cast(edit rng).acts.first_where(one => one.round == 2 and one.gag is not :feet)
       else panic("the pond has a second gag")
     if tried.has((act.gag, act.spot.x < 0)) { continue }
@@ -295,7 +294,7 @@ test "whatever is chosen, the duck has lino under it, and ends up on the big com
   typeface: font.Typeface?,
   seed: u64,
 ) {
-  choices = Choices { typeface, motto: mottos.fitting(phrase) }
+  choices = Choices { typeface, motto: phrases.fitting(phrase) }
   expect_to_end_on_the_comma(shop.title, seed, choices) catch design.FitsInstead(_) {}
 }
 
