@@ -15,7 +15,7 @@ pub table for_option(option: Str) -> Str? {
   else    => none
 }
 
-fn cant_carve(missing: NoGlyph, place: Str) -> Text {
+fn describe(missing: NoGlyph, place: Str) -> Text {
   "can't carve \"{missing.text}\" ({missing.codes()}){place}: respell it or leave it out"
 }
 
@@ -25,12 +25,12 @@ pub fn explained(
 ) -> Text {
   draw() catch e {
     message: Text = match e {
-      NoGlyph(missing) => cant_carve(missing, "")
+      NoGlyph(missing) => describe(missing, "")
       Unreadable(:no_letters) => "the name needs at least one letter or digit"
       Unreadable(:empty_line) => "the name has an empty line: each | needs something on both sides"
       Unreadable(:too_long) => "the name is too long to stay readable on the sign"
       FitsInstead(other) => "the name is too long in this style, but fits with --lettering {other.typeface.name.replace("_", "-")}"
-      BadMotto(:no_glyph(missing)) => cant_carve(missing, " in the motto")
+      BadMotto(:no_glyph(missing)) => describe(missing, " in the motto")
       BadMotto(:no_letters) => "the motto needs at least one letter or digit"
       BadMotto(:too_long) => "the motto is too long to stay readable on the sign"
       TooLight(_) => "--ink is too light for the name to stand out: choose a darker color"
