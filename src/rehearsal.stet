@@ -31,17 +31,14 @@ fn Story.keep_luck(edit self, checkpoint: Checkpoint) {
   @rng = @luck.get_or_insert(checkpoint, @rng)
 }
 
-// `rng` is the seed's generator once it has made `plan`.
-fn rehearse_and_perform(name: Str, seed: u64, plan: Design, rng: Rng) -> Story {
-  var rehearsal_rng = random.new(seed)
-  seeds = design.picks(edit rehearsal_rng)
-  unchosen = design.around(set_for_rehearsal(name, seeds.style), seeds, edit rehearsal_rng)
-
-  // A chase with the very same shapes is its own rehearsal, which saves half of the work.
-  if (Design { ..unchosen, colors: plan.colors }) == plan { return perform(plan, rng) }
-
-  rehearsal = perform(unchosen, rehearsal_rng)
-  perform(plan, rng, rehearsal.luck)
+// Returns none if `plan` has the very shapes that would be rehearsed. Such a chase is its own
+// rehearsal, which saves half of the work.
+fn rehearse(name: Str, seed: u64, plan: Design) -> Luck? {
+  var rng = random.new(seed)
+  seeds = design.picks(edit rng)
+  unchosen = design.around(set_for_rehearsal(name, seeds.style), seeds, edit rng)
+  if (Design { ..unchosen, colors: plan.colors }) == plan { return none }
+  perform(unchosen, rng).luck
 }
 
 // A `|` is a choice too, so the name is rehearsed without any, and with rough breaks. If it's too

@@ -52,7 +52,8 @@ fn milliseconds(time: F64) -> Int { time.round().to_int() else panic("a time is 
 pub fn stage(name: Str, seed: u64, choices: Choices = Choices {}) -> Story {
   var rng = random.new(seed)
   plan = design.design(name, edit rng, choices)
-  rehearse_and_perform(name, seed, plan, rng)
+  luck = rehearse(name, seed, plan) else return perform(plan, rng)
+  perform(plan, rng, luck)
 }
 
 fn perform(plan: Design, take rng: Rng, take luck: Luck = Map()) -> Story {
